@@ -1,0 +1,27 @@
+# Notes
+
+## Open questions
+SPEC.md is a brief, so these were decided here. The owner may want another answer.
+
+- **Does an included part carry the copper surcharge?** Yes, once. Its price is in its option's, but its metal is delivered like any other.
+- **Can one option's included part meet another option's requirement?** Yes, since otherwise it would be charged again. An option that uses the part itself lists it under both `includes` and `requires`.
+- **Do percentage charges compound?** No. Each is a share of the hardware total alone. Discounts do compound, and they cover the charges too.
+- **Is power counted for each rack?** No. All supplies feed one bus for the whole controller, with no reserve. To keep a reserve, list a supply at its derated output.
+- **Is there a credit when copper is below the catalog's base price?** No. The surcharge is then zero.
+
+## Rules that must always hold
+1. Every module that I'm quoted has a place in a rack that I'm quoted, and the supplies cover all the power that's drawn.
+2. A code with an unknown or incompatible option gets no price, and I'm told where in the code the option is.
+3. I never pay for a part that came included with an option, and I get every part that my options require.
+4. No discount ever reduces the copper surcharge.
+5. The net price is what the lines add up to: hardware, then charges, then each discount on what the last one left, then copper.
+6. Every line of a quote names the characters of the code that caused it.
+
+## Other rules
+- A code has to match the catalog exactly, in its case and its separators. Nothing is trimmed.
+- Of several faults in a code, the leftmost unknown one is reported, and incompatibilities only after that.
+- An option with a percentage charge can be chosen only once in a code.
+- The racks that are added are all of one model, and so are the supplies. The pair with the lowest list price wins, and a tie goes to the models that the catalog lists first.
+- Modules are placed widest first, each in the first rack with room. Where some are three or more slots wide, a cleverer packing might save a rack.
+- Each charge, each discount and the surcharge is rounded once, to the cent, with halves going up.
+- A quote whose numbers don't fit in 64 bits is refused.
