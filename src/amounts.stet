@@ -1,0 +1,14 @@
+// The exact numbers that a catalog and a quote are made of.
+
+pub type Money = Decimal(2)
+pub type Price = Money where it >= 0
+
+pub type Fine = Decimal(4)
+pub type Percent = Fine where it >= 0
+pub type PercentOff = Fine where 0 <= it <= 100
+pub type PricePerKg = Fine where it >= 0
+pub type Kilograms = Fine where it >= 0
+pub type Watts = Fine where it >= 0
+
+pub type Count = Int where it >= 0
+pub type Quantity = Int where it >= 1

@@ -1,0 +1,145 @@
+// The user's catalog: the parts, the groups of an order code and the customers' discounts.
+import json { Json }
+import ./amounts { Count, Kilograms, Percent, PercentOff, Price, PricePerKg, Quantity, Watts }
+
+pub type PartKind = module | rack | supply | accessory
+
+// A rack provides its `slots`, and a supply its `watts`. Any other part uses them.
+pub data Part {
+  name: Text,
+  kind: PartKind,
+  price: Price,
+  slots: Count = 0,
+  watts: Watts = 0,
+  copper_kg: Kilograms = 0,
+  added_as_needed: Bool = true,  // If false, only an option can bring this rack or supply.
+}
+
+// Both `only_with` and `not_with` map a group's name to codes of that group.
+pub data Option {
+  name: Text,
+  price: Price = 0,
+  charge_percent: Percent? = none,
+  requires: Map<Text, Quantity> = Map(),
+  includes: Map<Text, Quantity> = Map(),
+  rules_out: List<Text> = [],
+  only_with: Map<Text, List<Text>> = Map(),
+  not_with: Map<Text, List<Text>> = Map(),
+}
+
+// In a code, a group is its prefix, and then `repeat` of its options' codes.
+pub data Group { name: Text, prefix: Text = "", repeat: Quantity = 1, options: Map<Text, Option> }
+
+pub data Discount { name: Text, percent: PercentOff }
+
+// A catalog as its author wrote it, before it's checked.
+pub data Draft {
+  currency: Text,
+  copper_base_per_kg: PricePerKg,
+  parts: Map<Text, Part>,
+  groups: List<Group>,
+  customers: Map<Text, List<Discount>> = Map(),
+}
+
+Draft is Json
+
+// A catalog whose parts make sense, and whose names all refer to something.
+pub type Catalog {
+  pub readonly currency: Text,
+  pub readonly copper_base_per_kg: PricePerKg,
+  pub readonly parts: Map<Text, Part>,
+  pub readonly groups: List<Group>,
+  pub readonly customers: Map<Text, List<Discount>>,
+}
+
+pub data InvalidCatalog { message: Text }
+
+// A misspelled field is refused, since skipping it could drop a requirement from every quote.
+pub fn Catalog.read(source: [u8]) -> Catalog {
+  draft = json.decode_strict<Draft>(source) catch e { fail InvalidCatalog { message: "{e}" } }
+  Catalog.new(draft)
+}
+
+pub fn Catalog.new(take draft: Draft) -> Catalog {
+  for id, part in draft.parts {
+    if part.fault() is some(fault) { fail InvalidCatalog { message: "part {id}: {fault}" } }
+  }
+
+  if draft.groups.is_empty() { fail InvalidCatalog { message: "there are no groups" } }
+  for group in draft.groups {
+    if draft.group_fault(group) is some(fault) {
+      fail InvalidCatalog { message: "group {group.name}: {fault}" }
+    }
+
+    for code, option in group.options {
+      if draft.option_fault(option) is some(fault) {
+        fail InvalidCatalog { message: "group {group.name}, option {code}: {fault}" }
+      }
+    }
+  }
+
+  Draft { currency, copper_base_per_kg, parts, groups, customers } = take draft
+  Catalog { currency, copper_base_per_kg, parts, groups, customers }
+}
+
+// How many characters each of the group's codes has.
+pub fn Group.width(self) -> Size {
+  for code, _ in @options { return code.size }
+  0
+}
+
+fn Part.fault(self) -> Str? {
+  match @kind {
+    :module if @slots == 0 => "a module takes at least one slot"
+    :rack if @slots == 0 => "a rack has at least one slot"
+    :rack if @watts > 0 => "a rack has no watts"
+    :supply if @watts == 0 => "a supply has to give some watts"
+    :accessory if @slots > 0 => "an accessory takes no slots"
+    else => none
+  }
+}
+
+fn Draft.group_fault(self, group: Group) -> Text? {
+  if @groups.count(other => other.name == group.name) > 1 { return "its name is used twice" }
+  if group.options.is_empty() { return "it has no options" }
+  if not is_printable_ascii(group.prefix) { return "its prefix isn't printable ASCII" }
+
+  for code, _ in group.options {
+    if code.is_empty() { return "a code is empty" }
+    if not is_printable_ascii(code) { return "the code {code} isn't printable ASCII" }
+    if code.size != group.width() { return "the code {code} isn't as long as the first" }
+  }
+
+  none
+}
+
+// With only these in a valid code, a position in bytes is also one in characters.
+fn is_printable_ascii(text: Str) -> Bool { text.bytes.all(byte => byte is ' '..='~') }
+
+fn Draft.option_fault(self, option: Option) -> Text? {
+  for id in option.requires.keys() + option.includes.keys() + option.rules_out {
+    if not @parts.has(id) { return "there's no part {id}" }
+  }
+
+  if option.rules_out.first_where(id => option.brings(id)) is some(id) {
+    return "it rules out its own part {id}"
+  }
+
+  @condition_fault(option.only_with) else @condition_fault(option.not_with)
+}
+
+fn Draft.condition_fault(self, condition: Map<Text, List<Text>>) -> Text? {
+  for name, codes in condition {
+    group = @groups.first_where(each => each.name == name) else return "there's no group {name}"
+    if codes.is_empty() { return "it lists no codes of {name}" }
+    for code in codes {
+      if not group.options.has(code) { return "{name} has no option {code}" }
+    }
+  }
+
+  none
+}
+
+pub fn Option.brings(self, part_id: Str) -> Bool {
+  @requires.has(part_id) or @includes.has(part_id)
+}

@@ -1,0 +1,54 @@
+import ./sample { sample, sample_with }
+
+fn fault_after(from: Str, to: Str) -> Text {
+  _ = sample_with(from, to) catch e { return e.message }
+  "accepted"
+}
+
+test "the example catalog is read" {
+  catalog = sample()
+  expect catalog.groups.map(group => group.width()) == [2, 1, 1, 1, 1]
+  expect catalog.parts.get("RO-8")?.price == 189.50
+}
+
+test "a part has to make sense for its kind" {
+  expect fault_after(`"slots": 1, "watts": 8`, `"watts": 8`)
+    == "part CPU-1: a module takes at least one slot"
+  expect fault_after(`"slots": 4`, `"slots": 0`) == "part RACK-4: a rack has at least one slot"
+  expect fault_after(`"slots": 4`, `"slots": 4, "watts": 1`) == "part RACK-4: a rack has no watts"
+  expect fault_after(`"watts": 30`, `"watts": 0`) == "part PS-AC30: a supply has to give some watts"
+  expect fault_after(`18.40`, `18.40, "slots": 1`) == "part TB-20: an accessory takes no slots"
+}
+
+test "a group's codes have to be readable" {
+  expect fault_after(`"K1"`, `"K"`) == "group processor: the code K isn't as long as the first"
+  expect fault_after(`"K1"`, `""`) == "group processor: a code is empty"
+  expect fault_after(`"K1"`, `"é"`) == "group processor: the code é isn't printable ASCII"
+  expect fault_after(`RC5-`, `RC5–`) == "group processor: its prefix isn't printable ASCII"
+  expect fault_after(`"testing"`, `"coating"`) == "group coating: its name is used twice"
+  expect fault_after(`"groups": [`, `"groups": [{"name": "a", "options": {}},`)
+    == "group a: it has no options"
+  expect Catalog.read(
+    `{"currency": "EUR", "copper_base_per_kg": 0, "parts": {}, "groups": []}`
+  ) fails InvalidCatalog { message: "there are no groups" }
+}
+
+test "every name has to refer to something" {
+  expect fault_after(`"DI-16": 1`, `"DI-61": 1`) == "group I/O, option D: there's no part DI-61"
+  expect fault_after(`"RACK-4": 1`, `"R": 1`) == "group processor, option K1: there's no part R"
+  expect fault_after(`["PS-DC40"]`, `["PS"]`) == "group voltage, option A: there's no part PS"
+  expect fault_after(`["C2"]`, `["C3"]`) == "group I/O, option M: processor has no option C3"
+  expect fault_after(`["C2"]`, `[]`) == "group I/O, option M: it lists no codes of processor"
+  expect fault_after(`{"I/O"`, `{"IO"`) == "group coating, option 2: there's no group IO"
+  expect fault_after(`850.00`, `850.00, "rules_out": ["TB-20"]`)
+    == "group processor, option K1: it rules out its own part TB-20"
+}
+
+test "a misspelled field, a repeated name or a number out of range is refused" {
+  expect fault_after(`"includes"`, `"include"`).contains("include")
+  expect fault_after(`"K1"`, `"C1"`).ends_with(`line 22": appears twice`)
+  expect fault_after(`640.00`, `-640.00`).contains("price")
+  expect fault_after(`640.00`, `640.005`).contains("price")
+  expect fault_after(`"percent": 25`, `"percent": 100.01`).contains("percent")
+  expect fault_after(`"DI-16": 1`, `"DI-16": 0`).ends_with(`line 29": must be at least 1`)
+}
