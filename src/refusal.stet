@@ -17,6 +17,8 @@ pub type Reason =
   | missing_option(group: Text)
   | missing_prefix(expected: Text)
   | left_over
+  | incompatible(option: Text, other: Text, other_at: Span)
+  | needs_option(option: Text, group: Text, codes: List<Text>)
 
 pub fn Refusal.message(self) -> Text {
   why = match @reason {
@@ -24,6 +26,9 @@ pub fn Refusal.message(self) -> Text {
     :missing_option(group) => "the code ends before its option for {group}"
     :missing_prefix(expected) => "expected \"{expected}\""
     :left_over => "the code should have ended here"
+    :incompatible(option, other, other_at) =>
+      "\"{option}\" can't be combined with \"{other}\" at position {other_at}"
+    :needs_option(option, group, codes) => "\"{option}\" needs {group} {codes.join(" or ")}"
   }
 
   "position {@at}: {why}"
