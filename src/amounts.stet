@@ -12,3 +12,8 @@ pub type Watts = Fine where it >= 0
 
 pub type Count = Int where it >= 0
 pub type Quantity = Int where it >= 1
+
+// A catalog's numbers have no upper limit, so a total may not fit in 64 bits.
+pub data TooLarge {}
+
+pub fn add_counts(a: Count, b: Count) -> Count { a.checked_add(b) else fail TooLarge {} }

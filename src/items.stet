@@ -1,0 +1,121 @@
+// Works out the parts that the options bring, and which of them have to be paid for.
+import ./amounts { Count, Quantity, add_counts }
+import ./catalog { Catalog, Option, Part }
+import ./decoding { Pick }
+import ./refusal { Span }
+
+pub type Source =
+  | included  // It comes with an option, whose price covers it.
+  | required  // An option requires it, and the included ones didn't suffice.
+
+// Some units of one part, with the characters that brought them.
+pub data Item { id: Text, part: Part, quantity: Quantity, source: Source, causes: List<Span> }
+
+pub spec fn units_of(items: [Item], id: Str, source: Source) -> Int {
+  items.sum(item => if item.id == id and item.source == source { item.quantity } else { 0 })
+}
+
+// The items have each included unit of the part once, and beyond those only the units that are
+// still lacking.
+pub spec fn settles_part(items: [Item], picks: [Pick], id: Str) -> Bool {
+  included = picks.sum(pick => pick.option.includes.get(id) else 0)
+  required = picks.sum(pick => pick.option.requires.get(id) else 0)
+  units_of(items, id, :included) == included
+    and units_of(items, id, :required) == max(required - included, 0)
+}
+
+// The items are in the catalog's order.
+pub fn items_for(catalog: Catalog, picks: [Pick]) -> List<Item> {
+  claim if succeeds {
+    every id, _ in catalog.parts { settles_part(result, picks, id) }
+  }
+
+  claim if succeeds {
+    every item in result { catalog.parts.get(item.id) == item.part }
+  }
+
+  claim if succeeds {
+    every item in result { not item.causes.is_empty() }
+  }
+
+  var items = List<Item>()
+  for id, part in catalog.parts {
+    invariant every item in items { not _rest.has(item.id) }
+    invariant every done, _ in catalog.parts { _rest.has(done) or settles_part(items, picks, done) }
+
+    more = items_of_part(id, part, picks)
+    prove every other, _ in catalog.parts {
+      if other == id or settles_part(items, picks, other) {
+        settles_part(items + more, picks, other)
+      }
+    } by {
+      settled_apart(items, more, picks, id, other)
+    }
+
+    items.append(more)
+  }
+
+  items
+}
+
+// Adding the items of a new part settles it, and disturbs no other.
+proof fn settled_apart(items: [Item], more: [Item], picks: [Pick], id: Str, other: Str) {
+  require every item in items { item.id != id }
+  require every item in more { item.id == id }
+  require settles_part(more, picks, id)
+  claim if other == id or settles_part(items, picks, other) {
+    settles_part(items + more, picks, other)
+  }
+
+  if other == id {
+    prove units_of(items, id, :included) == 0 and units_of(items, id, :required) == 0
+  } else {
+    prove units_of(more, other, :included) == 0 and units_of(more, other, :required) == 0
+  }
+}
+
+fn items_of_part(id: Str, part: Part, picks: [Pick]) -> List<Item> {
+  claim if succeeds { settles_part(result, picks, id) }
+  claim if succeeds {
+    every item in result {
+      item.id == id and item.part == part and not item.causes.is_empty()
+    }
+  }
+
+  included = tally(picks, option => option.includes.get(id) else 0)
+  required = tally(picks, option => option.requires.get(id) else 0)
+
+  var items = List<Item>()
+  if included.units > 0 {
+    items.push(Item {
+      id,
+      part,
+      quantity: included.units,
+      source: :included,
+      causes: included.causes,
+    })
+  }
+
+  if required.units > included.units {
+    quantity = required.units - included.units
+    items.push(Item { id, part, quantity, source: :required, causes: required.causes })
+  }
+
+  items
+}
+
+data Tally { units: Count, causes: List<Span> }
+
+fn tally(picks: [Pick], units_in: pure fn(Option) -> Count) -> Tally {
+  claim if succeeds { result.units == picks.sum(pick => units_in(pick.option)) }
+  claim if succeeds { result.units == 0 or not result.causes.is_empty() }
+
+  var units: Count = 0, causes = List<Span>()
+  for pick in picks {
+    more = units_in(pick.option)
+    units = add_counts(units, more)
+    if more > 0 { causes.push(pick.span) }
+  }
+
+  Tally { units, causes }
+}
