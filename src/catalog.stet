@@ -82,6 +82,10 @@ pub fn Catalog.new(take draft: Draft) -> Catalog {
   Catalog { currency, copper_base_per_kg, parts, groups, customers }
 }
 
+pub fn Part.slots_taken(self) -> Count {
+  if @kind == :rack { 0 } else { @slots }
+}
+
 // How many characters each of the group's codes has.
 pub fn Group.width(self) -> Size {
   for code, _ in @options { return code.size }
