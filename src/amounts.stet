@@ -17,3 +17,9 @@ pub type Quantity = Int where it >= 1
 pub data TooLarge {}
 
 pub fn add_counts(a: Count, b: Count) -> Count { a.checked_add(b) else fail TooLarge {} }
+
+pub fn add<D: Decimal>(a: D, b: D) -> D { a.checked_add(b) else fail TooLarge {} }
+
+pub fn times<D: Decimal>(each: D, count: Count) -> D {
+  D.units(each.units.checked_mul(count) else fail TooLarge {})
+}

@@ -14,6 +14,11 @@ pub data Part {
   copper_kg: Kilograms = 0,
   added_as_needed: Bool = true,  // If false, only an option can bring this rack or supply.
 }
+  where kind != :module or slots > 0, "a module takes at least one slot",
+    kind != :rack or slots > 0, "a rack has at least one slot",
+    kind != :rack or watts == 0, "a rack has no watts",
+    kind != :supply or watts > 0, "a supply has to give some watts",
+    kind != :accessory or slots == 0, "an accessory takes no slots"
 
 // Both `only_with` and `not_with` map a group's name to codes of that group.
 pub data Option {
@@ -43,7 +48,7 @@ pub data Draft {
 
 Draft is Json
 
-// A catalog whose parts make sense, and whose names all refer to something.
+// A catalog whose codes can be read, and whose names all refer to something.
 pub type Catalog {
   pub readonly currency: Text,
   pub readonly copper_base_per_kg: PricePerKg,
@@ -61,10 +66,6 @@ pub fn Catalog.read(source: [u8]) -> Catalog {
 }
 
 pub fn Catalog.new(take draft: Draft) -> Catalog {
-  for id, part in draft.parts {
-    if part.fault() is some(fault) { fail InvalidCatalog { message: "part {id}: {fault}" } }
-  }
-
   if draft.groups.is_empty() { fail InvalidCatalog { message: "there are no groups" } }
   for group in draft.groups {
     if draft.group_fault(group) is some(fault) {
@@ -86,21 +87,18 @@ pub fn Part.slots_taken(self) -> Count {
   if @kind == :rack { 0 } else { @slots }
 }
 
+pub fn Part.watts_drawn(self) -> Watts {
+  if @kind == :supply { 0 } else { @watts }
+}
+
+pub fn Part.watts_given(self) -> Watts {
+  if @kind == :supply { @watts } else { 0 }
+}
+
 // How many characters each of the group's codes has.
 pub fn Group.width(self) -> Size {
   for code, _ in @options { return code.size }
   0
-}
-
-fn Part.fault(self) -> Str? {
-  match @kind {
-    :module if @slots == 0 => "a module takes at least one slot"
-    :rack if @slots == 0 => "a rack has at least one slot"
-    :rack if @watts > 0 => "a rack has no watts"
-    :supply if @watts == 0 => "a supply has to give some watts"
-    :accessory if @slots > 0 => "an accessory takes no slots"
-    else => none
-  }
 }
 
 fn Draft.group_fault(self, group: Group) -> Text? {

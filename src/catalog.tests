@@ -13,11 +13,15 @@ test "the example catalog is read" {
 
 test "a part has to make sense for its kind" {
   expect fault_after(`"slots": 1, "watts": 8`, `"watts": 8`)
-    == "part CPU-1: a module takes at least one slot"
-  expect fault_after(`"slots": 4`, `"slots": 0`) == "part RACK-4: a rack has at least one slot"
-  expect fault_after(`"slots": 4`, `"slots": 4, "watts": 1`) == "part RACK-4: a rack has no watts"
-  expect fault_after(`"watts": 30`, `"watts": 0`) == "part PS-AC30: a supply has to give some watts"
-  expect fault_after(`18.40`, `18.40, "slots": 1`) == "part TB-20: an accessory takes no slots"
+    == `"parts.*, line 5": a module takes at least one slot`
+  expect fault_after(`"slots": 4`, `"slots": 0`)
+    == `"parts.*, line 11": a rack has at least one slot`
+  expect fault_after(`"slots": 4`, `"slots": 4, "watts": 1`)
+    == `"parts.*, line 11": a rack has no watts`
+  expect fault_after(`"watts": 30`, `"watts": 0`)
+    == `"parts.*, line 13": a supply has to give some watts`
+  expect fault_after(`18.40`, `18.40, "slots": 1`)
+    == `"parts.*, line 10": an accessory takes no slots`
 }
 
 test "a group's codes have to be readable" {

@@ -2,11 +2,12 @@
 import ./amounts { Count, Quantity, add_counts }
 import ./catalog { Catalog, Option, Part }
 import ./decoding { Pick }
-import ./refusal { Span }
+import ./refusal { Span, in_order }
 
 pub type Source =
   | included  // It comes with an option, whose price covers it.
   | required  // An option requires it, and the included ones didn't suffice.
+  | added     // It's a rack or a supply that the modules need.
 
 // Some units of one part, with the characters that brought them.
 pub data Item { id: Text, part: Part, quantity: Quantity, source: Source, causes: List<Span> }
@@ -22,6 +23,11 @@ pub spec fn settles_part(items: [Item], picks: [Pick], id: Str) -> Bool {
   required = picks.sum(pick => pick.option.requires.get(id) else 0)
   units_of(items, id, :included) == included
     and units_of(items, id, :required) == max(required - included, 0)
+}
+
+// The characters that brought the items whose part passes the test, from left to right.
+pub fn causes_where(items: [Item], matters: fn(Part) -> Bool) -> List<Span> {
+  in_order(items.flat_map(item => if matters(item.part) { item.causes } else { [] }))
 }
 
 // The items are in the catalog's order.

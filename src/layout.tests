@@ -3,7 +3,7 @@ import ./catalog { Part, PartKind }
 fn some_of(quantity: Quantity, id: Str, kind: PartKind, slots: Count) -> Item {
   Item {
     id,
-    part: Part { name: id, kind, price: 0, slots },
+    part: Part { name: id, kind, price: 0, slots, watts: if kind == :supply { 1 } else { 0 } },
     quantity,
     source: :required,
     causes: [],

@@ -1,4 +1,5 @@
 // Positions in an order code, and the reasons why one gets no price.
+import ./amounts { Watts }
 
 // The characters `code[start..end]`. It's shown as people count them, from 1.
 pub data Span { start: Size, end: Size } where start < end
@@ -7,6 +8,13 @@ pub Span is Shown {
   fn text(self) -> Text {
     if @end - @start == 1 { "{@end}" } else { "{@start + 1}-{@end}" }
   }
+}
+
+// Sorts the spans from left to right, and drops repeats.
+pub fn in_order(spans: [Span]) -> List<Span> {
+  var sorted = spans.sorted_by(span => span.start)
+  sorted.dedup()
+  sorted
 }
 
 // If the code ends too soon, `at` is the position just after it.
@@ -19,6 +27,8 @@ pub type Reason =
   | left_over
   | incompatible(option: Text, other: Text, other_at: Span)
   | needs_option(option: Text, group: Text, codes: List<Text>)
+  | no_supply(lacking: Watts)
+  | no_rack(part: Text)
 
 pub fn Refusal.message(self) -> Text {
   why = match @reason {
@@ -29,6 +39,9 @@ pub fn Refusal.message(self) -> Text {
     :incompatible(option, other, other_at) =>
       "\"{option}\" can't be combined with \"{other}\" at position {other_at}"
     :needs_option(option, group, codes) => "\"{option}\" needs {group} {codes.join(" or ")}"
+    :no_supply(lacking) =>
+      "{lacking.text().without_trailing_zeros()} W are lacking, and no supply may be added"
+    :no_rack(part) => "there's no room for \"{part}\", and no rack that may be added would hold it"
   }
 
   "position {@at}: {why}"

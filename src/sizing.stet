@@ -1,0 +1,160 @@
+// Adds the supplies and racks that the modules still need.
+import ./amounts { Count, Fine, Money, Quantity, TooLarge, Watts, add, add_counts, times }
+import ./catalog { Catalog, Part, PartKind }
+import ./decoding { Pick }
+import ./items { Item, causes_where }
+import ./layout { NoRoom, arrange }
+import ./refusal { Reason, Refusal, Span, in_order }
+
+pub spec fn is_powered(items: [Item]) -> Bool { power_lacking(items) <= 0 }
+
+// In the smallest unit of Watts.
+spec fn power_lacking(items: [Item]) -> Int {
+  items.sum(item => {
+    watts = item.part.watts.units * item.quantity
+    if item.part.kind == :supply { -watts } else { watts }
+  })
+}
+
+// None of these is an included or required part, or one that an option rules out.
+pub spec fn are_fair_additions(added: [Item], picks: [Pick]) -> Bool {
+  every item in added {
+    item.source == :added and every pick in picks { not pick.option.rules_out.has(item.id) }
+  }
+}
+
+// Returns the cheapest supplies of one model and racks of one model with which the items work. The
+// two are chosen together, since a cheap supply may take so many slots that it costs a rack.
+pub fn additions_for(catalog: Catalog, picks: [Pick], items: [Item]) -> List<Item> {
+  claim if succeeds {
+    is_powered(items + result) and are_fair_additions(result, picks)
+  }
+
+  var cheapest: List<Item>? = none, homeless: Item? = none
+  for supplies in supply_choices(catalog, picks, items) {
+    invariant if cheapest is some(best) {
+      is_powered(items + best) and are_fair_additions(best, picks)
+    }
+
+    racks = cheapest_racks(catalog, picks, items + supplies) catch NoRoom(no_room) {
+      homeless = no_room.item
+      continue
+    }
+
+    added = racks + supplies
+    if is_cheaper(added, cheapest) { cheapest = added }
+  }
+
+  cheapest else {
+    item = homeless else panic("there's always a choice of supplies to try")
+    fail Refusal { at: rightmost(item.causes), reason: :no_rack(item.part.name) }
+  }
+}
+
+// Each choice is enough of one model. If no power is lacking, the only choice is to add nothing.
+fn supply_choices(catalog: Catalog, picks: [Pick], items: [Item]) -> List<List<Item>> {
+  claim if succeeds {
+    every choice in result {
+      is_powered(items + choice) and are_fair_additions(choice, picks)
+    }
+  }
+
+  lacking = watts_lacking(items)
+  if lacking <= 0 { return [[]] }
+
+  consumers = causes_where(items, part => part.watts_drawn() > 0)
+  causes = in_order(consumers + restrictions_on(:supply, catalog, picks))
+  var choices = List<List<Item>>()
+  for id, part in catalog.parts {
+    if part.kind != :supply or not may_add(id, part, picks) { continue }
+    quantity = lacking.units.ceil_div(part.watts.units)
+    choices.push([Item { id, part, quantity, source: :added, causes }])
+  }
+
+  if choices.is_empty() {
+    fail Refusal { at: rightmost(consumers), reason: :no_supply(lacking) }
+  }
+
+  choices
+}
+
+// This is negative if there's power to spare.
+fn watts_lacking(items: [Item]) -> Fine {
+  claim if succeeds { result.units == power_lacking(items) }
+
+  var lacking: Fine = 0
+  for item in items {
+    lacking = add(lacking, times(item.part.watts_drawn() - item.part.watts_given(), item.quantity))
+  }
+
+  lacking
+}
+
+// Returns nothing if the items' own racks have room.
+fn cheapest_racks(catalog: Catalog, picks: [Pick], items: [Item]) -> List<Item> {
+  claim if succeeds { is_powered(result) and are_fair_additions(result, picks) }
+
+  var homeless = without_room(items) else return []
+  causes = in_order(
+    causes_where(items, part => part.slots_taken() > 0) + restrictions_on(:rack, catalog, picks)
+  )
+
+  var cheapest: List<Item>? = none
+  for id, part in catalog.parts {
+    invariant if cheapest is some(best) { is_powered(best) and are_fair_additions(best, picks) }
+
+    if part.kind != :rack or not may_add(id, part, picks) { continue }
+    quantity = racks_needed(id, part, items) catch NoRoom(no_room) {
+      homeless = no_room.item
+      continue
+    }
+
+    racks = [Item { id, part, quantity, source: :added, causes: copy causes }]
+    if is_cheaper(racks, cheapest) { cheapest = racks }
+  }
+
+  cheapest else fail NoRoom { item: homeless }
+}
+
+fn without_room(items: [Item]) -> Item? {
+  _ = arrange(items) catch no_room { return no_room.item }
+  none
+}
+
+// Offers a spare rack for every module, after the items' own racks, and counts those that get used.
+fn racks_needed(id: Str, rack: Part, items: [Item]) -> Quantity {
+  var modules = 0
+  for item in items {
+    if item.part.slots_taken() > 0 { modules = add_counts(modules, item.quantity) }
+  }
+
+  spares = Item { id, part: rack, quantity: modules, source: :added, causes: [] }
+  arrange(items + [spares])
+    .filter(bay => bay.source == :added and not bay.modules.is_empty())
+    .sum(bay => bay.count)
+}
+
+fn may_add(id: Str, part: Part, picks: [Pick]) -> Bool {
+  part.added_as_needed and not picks.any(pick => pick.option.rules_out.has(id))
+}
+
+// The options that narrow the choice among parts of this kind, as a voltage does for supplies.
+fn restrictions_on(kind: PartKind, catalog: Catalog, picks: [Pick]) -> List<Span> {
+  picks
+    .filter(pick => pick.option.rules_out.any(id => catalog.parts.get(id)?.kind == kind))
+    .map(pick => pick.span)
+}
+
+fn is_cheaper(items: [Item], best_so_far: List<Item>?) -> Bool {
+  best = best_so_far else return true
+  list_price(items) < list_price(best)
+}
+
+fn list_price(items: [Item]) -> Money {
+  var total: Money = 0
+  for item in items { total = add(total, times(item.part.price, item.quantity)) }
+  total
+}
+
+// A shortage is blamed on the last option that adds to it.
+fn rightmost(causes: [Span]) -> Span { causes.last() else panic("every item has a cause") }
