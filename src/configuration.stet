@@ -1,0 +1,33 @@
+// Turns an order code into a controller that can be built.
+import ./catalog { Catalog }
+import ./compatibility { are_compatible, check_compatible }
+import ./decoding { Pick, decode }
+import ./items { Item, items_for, settles_part }
+import ./layout { Bay, arrange, houses }
+import ./sizing { additions_for, are_fair_additions, is_powered }
+
+// Only a Configuration can be priced, so every quote keeps these claims.
+pub type Configuration {
+  pub readonly code: Text,
+  pub readonly picks: List<Pick>,
+  pub readonly items: List<Item>,
+  pub readonly layout: List<Bay>,
+}
+  claim are_compatible(@picks)
+  claim is_powered(@items)
+  claim houses(@layout, @items)
+
+pub fn configure(catalog: Catalog, code: Str) -> Configuration {
+  claim if succeeds { identical(result.picks, decode(catalog, code)) }
+  claim if succeeds {
+    every id, _ in catalog.parts { settles_part(result.items, result.picks, id) }
+  }
+
+  picks = decode(catalog, code)
+  check_compatible(picks)
+  ordered = items_for(catalog, picks)
+  added = additions_for(catalog, picks, ordered)
+  items = ordered + added
+  layout = arrange(items) catch _ { panic("the racks were chosen so that the items fit") }
+  Configuration { code, picks, items, layout }
+}
