@@ -23,3 +23,13 @@ pub fn add<D: Decimal>(a: D, b: D) -> D { a.checked_add(b) else fail TooLarge {}
 pub fn times<D: Decimal>(each: D, count: Count) -> D {
   D.units(each.units.checked_mul(count) else fail TooLarge {})
 }
+
+// A price's share at a percentage, and a weight's price at a rate, are both a product of units
+// divided by a million. Half a cent goes up.
+pub spec fn rounded_cents(product: Int) -> Int { (product + 500_000).floor_div(1_000_000) }
+
+pub fn share_of(base: Price, percent: Percent) -> Price {
+  claim if succeeds { result.units == rounded_cents(base.units * percent.units) }
+
+  Money.units(base.units.mul_div(percent.units, 1_000_000, :half_up) else fail TooLarge {})
+}

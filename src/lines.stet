@@ -1,0 +1,90 @@
+// The lines of a quote, and the amount of each.
+import ./amounts { Money, Percent, Price, Quantity, add, rounded_cents, share_of, times }
+import ./decoding { Pick }
+import ./items { Item, Source }
+import ./refusal { Span }
+
+// `causes` are the characters of the code that the line is due to.
+pub data Line { name: Text, basis: Basis, amount: Money, causes: List<Span> }
+  where not causes.is_empty()
+
+// How a line's amount comes about.
+pub type Basis =
+  | option  // It's the option's own price.
+  | part(id: Text, quantity: Quantity, unit_price: Price, source: Source)
+  | share(percent: Percent, base: Price)
+
+pub spec fn cents_in(lines: [Line]) -> Int { lines.sum(line => line.amount.units) }
+
+pub fn total(lines: [Line]) -> Money {
+  claim if succeeds { result.units == cents_in(lines) }
+
+  var sum: Money = 0
+  for line in lines { sum = add(sum, line.amount) }
+  sum
+}
+
+// The options' own prices, and every part but the included ones.
+pub spec fn hardware_cents(picks: [Pick], items: [Item]) -> Int {
+  picks.sum(pick => pick.option.price.units) + items.sum(item => if item.source == :included {
+    0
+  } else {
+    item.part.price.units * item.quantity
+  })
+}
+
+pub fn hardware_lines(picks: [Pick], items: [Item]) -> List<Line> {
+  claim if succeeds { cents_in(result) == hardware_cents(picks, items) >= 0 }
+
+  var lines = List<Line>()
+  for pick in picks {
+    if pick.option.price == 0 { continue }
+    lines.push(Line {
+      name: pick.option.name,
+      basis: :option,
+      amount: pick.option.price,
+      causes: [pick.span],
+    })
+  }
+
+  for item in items { lines.push(part_line(item)) }
+  lines
+}
+
+fn part_line(item: Item) -> Line {
+  unit_price: Money = if item.source == :included { 0 } else { item.part.price }
+  Line {
+    name: item.part.name,
+    basis: :part(item.id, item.quantity, unit_price, item.source),
+    amount: times(unit_price, item.quantity),
+    causes: item.causes,
+  }
+}
+
+// Each charge is a share of the hardware alone, so their order doesn't matter.
+pub spec fn charge_cents(picks: [Pick], hardware: Int) -> Int {
+  picks.sum(pick => {
+    if pick.option.charge_percent is some(percent) {
+      rounded_cents(hardware * percent.units)
+    } else {
+      0
+    }
+  })
+}
+
+pub fn charge_lines(picks: [Pick], hardware: Price) -> List<Line> {
+  claim if succeeds { cents_in(result) == charge_cents(picks, hardware.units) >= 0 }
+
+  var lines = List<Line>()
+  for pick in picks {
+    percent = pick.option.charge_percent else continue
+    lines.push(Line {
+      name: pick.option.name,
+      basis: :share(percent, hardware),
+      amount: share_of(hardware, percent),
+      causes: [pick.span],
+    })
+  }
+
+  lines
+}

@@ -1,0 +1,38 @@
+// The library's way in: `quote` prices an order code.
+import ./amounts { Price, add }
+import ./catalog { Catalog }
+import ./configuration { Configuration, configure }
+import ./lines { Line, cents_in, charge_cents, charge_lines, hardware_cents, hardware_lines, total }
+
+// Each price is the total of all the lines above it.
+pub data Quote {
+  currency: Text,
+  configuration: Configuration,
+  hardware: List<Line>,
+  hardware_price: Price,
+  charges: List<Line>,
+  list_price: Price,
+}
+
+pub fn quote(catalog: Catalog, code: Str) -> Quote {
+  claim if succeeds { identical(result.configuration, configure(catalog, code)) }
+  claim if succeeds { has_right_list_price(result) and adds_up(result) }
+
+  configuration = configure(catalog, code)
+  hardware = hardware_lines(configuration.picks, configuration.items)
+  hardware_price = total(hardware)
+  charges = charge_lines(configuration.picks, hardware_price)
+  list_price = add(hardware_price, total(charges))
+  Quote { currency: catalog.currency, configuration, hardware, hardware_price, charges, list_price }
+}
+
+spec fn has_right_list_price(quote: Quote) -> Bool {
+  hardware = hardware_cents(quote.configuration.picks, quote.configuration.items)
+  quote.hardware_price.units == hardware
+    and quote.list_price.units == hardware + charge_cents(quote.configuration.picks, hardware)
+}
+
+spec fn adds_up(quote: Quote) -> Bool {
+  quote.hardware_price.units == cents_in(quote.hardware)
+    and quote.list_price.units == quote.hardware_price.units + cents_in(quote.charges)
+}

@@ -1,0 +1,40 @@
+import ./amounts { TooLarge }
+import ./sample { sample, sample_with }
+
+fn shown(lines: [Line]) -> List<Text> {
+  lines.map(line => "{line.name} {line.amount} by {line.causes}")
+}
+
+test "a kit is charged once, and its parts aren't" {
+  priced = quote(sample(), "RC5-K1D-DRDX-00")
+  expect shown(priced.hardware) == [
+    "Starter kit 850.00 by [5-6]",
+    "Standard processor 0.00 by [5-6]",
+    "16 digital inputs 290.00 by [9, 11]",
+    "8 relay outputs 189.50 by [10]",
+    "20-pin connector 0.00 by [5-6]",
+    "20-pin connector 18.40 by [9, 10, 11]",
+    "4-slot rack 0.00 by [5-6]",
+    "40 W supply, 24 V DC 0.00 by [5-6]",
+    "4-slot rack 160.00 by [5-6, 9, 10, 11]",
+  ]
+  expect priced.hardware_price == 1507.90
+}
+
+test "each charge is a share of the hardware, added parts and all" {
+  priced = quote(sample(), "RC5-C1A-XXXX-2B")
+  expect priced.hardware_price == 930.00
+  expect shown(priced.charges) == ["Marine coating 116.25 by [14]", "48-hour burn-in 37.20 by [15]"]
+  expect priced.list_price == 1083.45
+}
+
+test "half a cent goes up, and less goes down" {
+  expect quote(sample_with("640.00", "640.04"), "RC5-C1A-XXXX-20").charges[0].amount == 116.26
+  expect quote(sample_with("640.00", "640.03"), "RC5-C1A-XXXX-20").charges[0].amount == 116.25
+}
+
+test "a price that doesn't fit is refused" {
+  catalog = sample_with("145.00", "90000000000000000.00")
+  expect quote(catalog, "RC5-C1A-DXXX-00").list_price == 90000000000000948.40
+  expect quote(catalog, each("RC5-C1A-DDXX-00", "RC5-C1A-DXXX-0B")) fails TooLarge {}
+}
