@@ -1,5 +1,6 @@
 // The lines of a quote, and the amount of each.
 import ./amounts { Money, Percent, Price, Quantity, add, rounded_cents, share_of, times }
+import ./catalog { Discount }
 import ./decoding { Pick }
 import ./items { Item, Source }
 import ./refusal { Span }
@@ -84,6 +85,41 @@ pub fn charge_lines(picks: [Pick], hardware: Price) -> List<Line> {
       amount: share_of(hardware, percent),
       causes: [pick.span],
     })
+  }
+
+  lines
+}
+
+// Each discount is a share of what the ones before it left.
+pub spec fn cents_after(discounts: [Discount], list_price: Int) -> Int {
+  last = discounts.last() else return list_price
+  before = cents_after(discounts[..discounts.size - 1], list_price)
+  before - rounded_cents(before * last.percent.units)
+}
+
+// A discount is on the whole order, so its cause is the whole code.
+pub fn discount_lines(discounts: [Discount], list_price: Price, whole_code: Span) -> List<Line> {
+  claim if succeeds {
+    list_price.units + cents_in(result) == cents_after(discounts, list_price.units)
+  }
+
+  // Discounts never raise a price, or take more than all of it.
+  claim if succeeds { -list_price.units <= cents_in(result) <= 0 }
+
+  var lines = List<Line>(), left: Price = list_price
+  for at, discount in discounts {
+    invariant left.units == list_price.units + cents_in(lines) and left <= list_price
+    invariant left.units == cents_after(discounts[..at], list_price.units)
+
+    off = share_of(left, discount.percent)
+    lines.push(Line {
+      name: discount.name,
+      basis: :share(discount.percent, left),
+      amount: -off,
+      causes: [whole_code],
+    })
+
+    left -= off
   }
 
   lines

@@ -1,8 +1,15 @@
 // The library's way in: `quote` prices an order code.
 import ./amounts { Price, add }
-import ./catalog { Catalog }
+import ./catalog { Catalog, Discount }
 import ./configuration { Configuration, configure }
-import ./lines { Line, cents_in, charge_cents, charge_lines, hardware_cents, hardware_lines, total }
+import ./lines {
+  Line, cents_after, cents_in, charge_cents, charge_lines, discount_lines, hardware_cents,
+  hardware_lines, total,
+}
+import ./refusal { Span }
+
+// What a price depends on besides the catalog and the code.
+pub data Terms { discounts: List<Discount> = [] }
 
 // Each price is the total of all the lines above it.
 pub data Quote {
@@ -12,18 +19,35 @@ pub data Quote {
   hardware_price: Price,
   charges: List<Line>,
   list_price: Price,
+  discounts: List<Line>,
+  discounted_price: Price,
 }
 
-pub fn quote(catalog: Catalog, code: Str) -> Quote {
+pub fn quote(catalog: Catalog, code: Str, terms: Terms) -> Quote {
   claim if succeeds { identical(result.configuration, configure(catalog, code)) }
   claim if succeeds { has_right_list_price(result) and adds_up(result) }
+  claim if succeeds {
+    result.discounted_price.units == cents_after(terms.discounts, result.list_price.units)
+      and result.discounted_price <= result.list_price
+  }
 
   configuration = configure(catalog, code)
   hardware = hardware_lines(configuration.picks, configuration.items)
   hardware_price = total(hardware)
   charges = charge_lines(configuration.picks, hardware_price)
   list_price = add(hardware_price, total(charges))
-  Quote { currency: catalog.currency, configuration, hardware, hardware_price, charges, list_price }
+  discounts = discount_lines(terms.discounts, list_price, Span { start: 0, end: code.size })
+  discounted_price = list_price + total(discounts)
+  Quote {
+    currency: catalog.currency,
+    configuration,
+    hardware,
+    hardware_price,
+    charges,
+    list_price,
+    discounts,
+    discounted_price,
+  }
 }
 
 spec fn has_right_list_price(quote: Quote) -> Bool {
@@ -35,4 +59,5 @@ spec fn has_right_list_price(quote: Quote) -> Bool {
 spec fn adds_up(quote: Quote) -> Bool {
   quote.hardware_price.units == cents_in(quote.hardware)
     and quote.list_price.units == quote.hardware_price.units + cents_in(quote.charges)
+    and quote.discounted_price.units == quote.list_price.units + cents_in(quote.discounts)
 }

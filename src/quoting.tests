@@ -1,12 +1,14 @@
-import ./amounts { TooLarge }
+import ./amounts { PercentOff, TooLarge }
 import ./sample { sample, sample_with }
+
+const list_terms = Terms {}
 
 fn shown(lines: [Line]) -> List<Text> {
   lines.map(line => "{line.name} {line.amount} by {line.causes}")
 }
 
 test "a kit is charged once, and its parts aren't" {
-  priced = quote(sample(), "RC5-K1D-DRDX-00")
+  priced = quote(sample(), "RC5-K1D-DRDX-00", list_terms)
   expect shown(priced.hardware) == [
     "Starter kit 850.00 by [5-6]",
     "Standard processor 0.00 by [5-6]",
@@ -22,19 +24,35 @@ test "a kit is charged once, and its parts aren't" {
 }
 
 test "each charge is a share of the hardware, added parts and all" {
-  priced = quote(sample(), "RC5-C1A-XXXX-2B")
+  priced = quote(sample(), "RC5-C1A-XXXX-2B", list_terms)
   expect priced.hardware_price == 930.00
   expect shown(priced.charges) == ["Marine coating 116.25 by [14]", "48-hour burn-in 37.20 by [15]"]
   expect priced.list_price == 1083.45
 }
 
 test "half a cent goes up, and less goes down" {
-  expect quote(sample_with("640.00", "640.04"), "RC5-C1A-XXXX-20").charges[0].amount == 116.26
-  expect quote(sample_with("640.00", "640.03"), "RC5-C1A-XXXX-20").charges[0].amount == 116.25
+  expect quote(sample_with("640.00", "640.04"), "RC5-C1A-XXXX-20", list_terms).charges[0].amount
+    == 116.26
+  expect quote(sample_with("640.00", "640.03"), "RC5-C1A-XXXX-20", list_terms).charges[0].amount
+    == 116.25
 }
 
 test "a price that doesn't fit is refused" {
   catalog = sample_with("145.00", "90000000000000000.00")
-  expect quote(catalog, "RC5-C1A-DXXX-00").list_price == 90000000000000948.40
-  expect quote(catalog, each("RC5-C1A-DDXX-00", "RC5-C1A-DXXX-0B")) fails TooLarge {}
+  expect quote(catalog, "RC5-C1A-DXXX-00", list_terms).list_price == 90000000000000948.40
+  expect quote(catalog, each("RC5-C1A-DDXX-00", "RC5-C1A-DXXX-0B"), list_terms) fails TooLarge {}
+}
+
+fn with_discounts(percents: [PercentOff]) -> Terms {
+  Terms { ..list_terms, discounts: percents.map(percent => Discount { name: "Off", percent }) }
+}
+
+test "each discount is on what the last one left, charges included" {
+  priced = quote(sample(), "RC5-C1A-XXXX-2B", with_discounts([25, 5]))
+  expect shown(priced.discounts) == ["Off -270.86 by [1-15]", "Off -40.63 by [1-15]"]
+  expect priced.discounted_price == 771.96
+}
+
+test "discounts that add up to over 100% leave something to pay" {
+  expect quote(sample(), "RC5-C1A-XXXX-00", with_discounts([60, 60])).discounted_price == 148.80
 }
