@@ -33,3 +33,9 @@ pub fn share_of(base: Price, percent: Percent) -> Price {
 
   Money.units(base.units.mul_div(percent.units, 1_000_000, :half_up) else fail TooLarge {})
 }
+
+pub fn price_by_weight(weight: Kilograms, rate: PricePerKg) -> Price {
+  claim if succeeds { result.units == rounded_cents(weight.units * rate.units) }
+
+  Money.units(weight.units.mul_div(rate.units, 1_000_000, :half_up) else fail TooLarge {})
+}

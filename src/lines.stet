@@ -1,8 +1,11 @@
 // The lines of a quote, and the amount of each.
-import ./amounts { Money, Percent, Price, Quantity, add, rounded_cents, share_of, times }
+import ./amounts {
+  Kilograms, Money, Percent, Price, PricePerKg, Quantity, add, price_by_weight, rounded_cents,
+  share_of, times,
+}
 import ./catalog { Discount }
 import ./decoding { Pick }
-import ./items { Item, Source }
+import ./items { Item, Source, causes_where }
 import ./refusal { Span }
 
 // `causes` are the characters of the code that the line is due to.
@@ -14,6 +17,7 @@ pub type Basis =
   | option  // It's the option's own price.
   | part(id: Text, quantity: Quantity, unit_price: Price, source: Source)
   | share(percent: Percent, base: Price)
+  | metal(weight: Kilograms, rate: PricePerKg)
 
 pub spec fn cents_in(lines: [Line]) -> Int { lines.sum(line => line.amount.units) }
 
@@ -123,4 +127,33 @@ pub fn discount_lines(discounts: [Discount], list_price: Price, whole_code: Span
   }
 
   lines
+}
+
+// List prices cover copper up to the base price. The surcharge is the rest, on all the copper
+// that's delivered.
+pub spec fn copper_cents(items: [Item], base: PricePerKg, today: PricePerKg) -> Int {
+  weight = items.sum(item => item.part.copper_kg.units * item.quantity)
+  rounded_cents(weight * max(today.units - base.units, 0))
+}
+
+// There's one line, so that it's rounded once, or none if no part has copper in it.
+pub fn copper_lines(items: [Item], base: PricePerKg, today: PricePerKg) -> List<Line> {
+  claim if succeeds { cents_in(result) == copper_cents(items, base, today) >= 0 }
+
+  var weight: Kilograms = 0
+  for item in items {
+    weight = add(weight, times(item.part.copper_kg, item.quantity))
+  }
+
+  if weight == 0 { return [] }
+
+  rate: PricePerKg = max(today, base) - base
+  [
+    Line {
+      name: "Copper surcharge",
+      basis: :metal(weight, rate),
+      amount: price_by_weight(weight, rate),
+      causes: causes_where(items, part => part.copper_kg > 0),
+    },
+  ]
 }

@@ -1,15 +1,15 @@
 // The library's way in: `quote` prices an order code.
-import ./amounts { Price, add }
+import ./amounts { Price, PricePerKg, add }
 import ./catalog { Catalog, Discount }
 import ./configuration { Configuration, configure }
 import ./lines {
-  Line, cents_after, cents_in, charge_cents, charge_lines, discount_lines, hardware_cents,
-  hardware_lines, total,
+  Line, cents_after, cents_in, charge_cents, charge_lines, copper_cents, copper_lines,
+  discount_lines, hardware_cents, hardware_lines, total,
 }
 import ./refusal { Span }
 
 // What a price depends on besides the catalog and the code.
-pub data Terms { discounts: List<Discount> = [] }
+pub data Terms { discounts: List<Discount> = [], copper_per_kg: PricePerKg }
 
 // Each price is the total of all the lines above it.
 pub data Quote {
@@ -21,6 +21,8 @@ pub data Quote {
   list_price: Price,
   discounts: List<Line>,
   discounted_price: Price,
+  surcharges: List<Line>,
+  net_price: Price,
 }
 
 pub fn quote(catalog: Catalog, code: Str, terms: Terms) -> Quote {
@@ -31,6 +33,12 @@ pub fn quote(catalog: Catalog, code: Str, terms: Terms) -> Quote {
       and result.discounted_price <= result.list_price
   }
 
+  // The surcharge is paid in full, whatever the discounts are.
+  claim if succeeds {
+    result.net_price.units - result.discounted_price.units
+      == copper_cents(result.configuration.items, catalog.copper_base_per_kg, terms.copper_per_kg)
+  }
+
   configuration = configure(catalog, code)
   hardware = hardware_lines(configuration.picks, configuration.items)
   hardware_price = total(hardware)
@@ -38,6 +46,9 @@ pub fn quote(catalog: Catalog, code: Str, terms: Terms) -> Quote {
   list_price = add(hardware_price, total(charges))
   discounts = discount_lines(terms.discounts, list_price, Span { start: 0, end: code.size })
   discounted_price = list_price + total(discounts)
+  surcharges = copper_lines(configuration.items, catalog.copper_base_per_kg, terms.copper_per_kg)
+  net_price = add(discounted_price, total(surcharges))
+
   Quote {
     currency: catalog.currency,
     configuration,
@@ -47,6 +58,8 @@ pub fn quote(catalog: Catalog, code: Str, terms: Terms) -> Quote {
     list_price,
     discounts,
     discounted_price,
+    surcharges,
+    net_price,
   }
 }
 
@@ -60,4 +73,5 @@ spec fn adds_up(quote: Quote) -> Bool {
   quote.hardware_price.units == cents_in(quote.hardware)
     and quote.list_price.units == quote.hardware_price.units + cents_in(quote.charges)
     and quote.discounted_price.units == quote.list_price.units + cents_in(quote.discounts)
+    and quote.net_price.units == quote.discounted_price.units + cents_in(quote.surcharges)
 }

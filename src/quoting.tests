@@ -1,7 +1,7 @@
 import ./amounts { PercentOff, TooLarge }
 import ./sample { sample, sample_with }
 
-const list_terms = Terms {}
+const list_terms = Terms { copper_per_kg: 9.20 }
 
 fn shown(lines: [Line]) -> List<Text> {
   lines.map(line => "{line.name} {line.amount} by {line.causes}")
@@ -55,4 +55,29 @@ test "each discount is on what the last one left, charges included" {
 
 test "discounts that add up to over 100% leave something to pay" {
   expect quote(sample(), "RC5-C1A-XXXX-00", with_discounts([60, 60])).discounted_price == 148.80
+}
+
+test "copper is surcharged above its base price" {
+  priced = quote(sample(), "RC5-C1A-XRXX-00", list_terms)
+  expect priced.surcharges[0].basis == :metal(0.695, 7.70)
+  expect shown(priced.surcharges) == ["Copper surcharge 5.35 by [5-6, 7, 10]"]
+  expect priced.net_price == 1143.25
+}
+
+test "the copper in an included part counts once" {
+  expect quote(sample(), "RC5-K1D-DXXX-00", list_terms).surcharges[0].basis == :metal(0.53, 7.70)
+}
+
+test "cheap copper earns no credit" {
+  expect quote(sample(), "RC5-C1A-XXXX-00", Terms { copper_per_kg: each(0, 1.49, 1.50) }).net_price
+    == 930.00
+}
+
+test "no discount or charge changes the surcharge" (percents: List<PercentOff>) {
+  priced = quote(sample(), "RC5-C1A-XXXX-2B", with_discounts(percents))
+  expect priced.net_price - priced.discounted_price == 4.24
+}
+
+test "a controller that's given away still costs its surcharge" {
+  expect quote(sample(), "RC5-C1A-XXXX-2B", with_discounts([100, 10])).net_price == 4.24
 }
