@@ -1,6 +1,7 @@
 #!/bin/sh
 # Tests the output and exit codes of the built program, $PROGRAM. It runs in an empty folder.
 set -eu
+examples=$(dirname "$0")/../examples
 
 # Runs a command, saves what it prints in the files out and err, and checks its exit code.
 expect_exit() {
@@ -18,7 +19,13 @@ expect_text() {
   grep -qF -- "$2" "$1" || { echo "expected '$2' in $1, but got: $(cat "$1")"; exit 1; }
 }
 
-expect_exit 2 "$PROGRAM" missing
+expect_exit 0 "$PROGRAM" "$examples/catalog.json" RC5-K1D-DRDX-1B --copper 9.20 --customer acme
+diff "$examples/quote.txt" out
+
+expect_exit 1 "$PROGRAM" "$examples/catalog.json" RC5-K1A-DRDX-1B --copper 9.20
+expect_text err 'position 7'
+
+expect_exit 2 "$PROGRAM" missing RC5-K1D-DRDX-1B --copper 9.20
 expect_text err 'no such file or folder'
 
 expect_exit 0 "$PROGRAM" --help

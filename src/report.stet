@@ -1,0 +1,74 @@
+// Writes a quote or a refusal for people to read.
+import printf
+import unicode
+import ./amounts { Fine, Money, add, times }
+import ./configuration { Configuration }
+import ./layout { Bay }
+import ./lines { Basis, Line }
+import ./quoting { Quote }
+import ./refusal { Refusal }
+
+pub fn quote_text(quote: Quote) -> Text {
+  code = quote.configuration.code
+  var rows: List<List<Text>> = [["Item", "Basis", quote.currency, "Characters"]]
+  rows += section(quote.hardware, "Hardware", quote.hardware_price, code)
+  rows += section(quote.charges, "List price", quote.list_price, code)
+  rows += section(quote.discounts, "After discounts", quote.discounted_price, code)
+  rows += quote.surcharges.map(line => line_row(line, code))
+  rows.push(total_row("Net price", quote.net_price))
+
+  prices = unicode.format_table(rows, [:left, :left, :right])
+  capacity = quote.configuration.layout.map(bay_row) + [power_row(quote.configuration)]
+  "Quote for {code}\n\n{prices}\n{unicode.format_table(capacity, [])}"
+}
+
+// The reason, and then the code with the refused characters marked.
+pub fn refusal_text(refusal: Refusal, code: Str) -> Text {
+  marks = " ".repeat(refusal.at.start) + "^".repeat(refusal.at.end - refusal.at.start)
+  [refusal.message(), "  {code}", "  {marks}"]
+    .map(line => printf.replace_control_chars(line))
+    .join("\n")
+}
+
+fn section(lines: [Line], total_name: Str, total: Money, code: Str) -> List<List<Text>> {
+  if lines.is_empty() { return [] }
+  lines.map(line => line_row(line, code)) + [total_row(total_name, total)]
+}
+
+fn line_row(line: Line, code: Str) -> List<Text> {
+  characters = line.causes.map(span => "{code[span.start..span.end]}@{span}").join(" ")
+  ["  {line.name}", basis_text(line.basis), line.amount.text(), characters]
+}
+
+fn total_row(name: Str, total: Money) -> List<Text> { [name, "", total.text()] }
+
+fn basis_text(basis: Basis) -> Text {
+  match basis {
+    :option => "option"
+    :part(id, quantity, _, :included) => "{quantity} {id}, included"
+    :part(id, quantity, unit_price, _) => "{quantity} {id} at {unit_price}"
+    :share(percent, base) => "{short(percent)}% of {base}"
+    :metal(weight, rate) => "{short(weight)} kg at {short(rate)}/kg"
+  }
+}
+
+fn bay_row(bay: Bay) -> List<Text> {
+  each = if bay.count > 1 { " in each" } else { "" }
+  [
+    "{bay.count} {bay.rack_id}",
+    "{bay.slots - bay.free_slots} of {bay.slots} slots{each}",
+    bay.modules.map(fitting => "{fitting.count} {fitting.id}").join(", "),
+  ]
+}
+
+fn power_row(configuration: Configuration) -> List<Text> {
+  var drawn: Fine = 0, given: Fine = 0
+  for item in configuration.items {
+    drawn = add(drawn, times(item.part.watts_drawn(), item.quantity))
+    given = add(given, times(item.part.watts_given(), item.quantity))
+  }
+
+  ["Power", "{short(drawn)} of {short(given)} W"]
+}
+
+fn short(number: Fine) -> Text { number.text().without_trailing_zeros() }
