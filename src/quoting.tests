@@ -81,3 +81,31 @@ test "no discount or charge changes the surcharge" (percents: List<PercentOff>) 
 test "a controller that's given away still costs its surcharge" {
   expect quote(sample(), "RC5-C1A-XXXX-2B", with_discounts([100, 10])).net_price == 4.24
 }
+
+test "the largest numbers that a catalog can hold give a quote or a refusal" {
+  (field, from) = each(
+    ("price", "145.00"),
+    ("price", "160.00"),
+    ("price", "850.00"),
+    ("slots", "1"),
+    ("slots", "2"),
+    ("slots", "9"),
+    ("watts", "2.5"),
+    ("watts", "40"),
+    ("copper_kg", "0.03"),
+    ("charge_percent", "6"),
+    ("DI-16", "1"),
+    ("RACK-4", "1"),
+    ("repeat", "4"),
+  )
+  largest = match field {
+    "price" => "92233720368547758.07"
+    "watts" | "copper_kg" | "charge_percent" => "922337203685477.5807"
+    else => "9223372036854775807"
+  }
+
+  catalog = sample_with("\"{field}\": {from}", "\"{field}\": {largest}")
+  code = each("RC5-K1D-DXXX-1B", "RC5-C2A-DDMR-1B")
+  priced = quote(catalog, code, with_discounts([25])) catch _ { return }
+  expect priced.net_price >= priced.discounted_price
+}
