@@ -9,10 +9,18 @@ pub spec fn are_compatible(picks: [Pick]) -> Bool {
 // The pick at `i` objects to no other pick, and has each one that it needs.
 spec fn is_content(picks: [Pick], i: Int) -> Bool {
   0 <= i < picks.size
-    and (every j in 0..picks.size { i == j or not objects_to(picks[i], picks[j]) })
+    and (every j in 0..picks.size { i == j or tolerates(picks[i], picks[j]) })
     and every group, codes in picks[i].option.only_with {
       any pick in picks { pick.group == group and codes.has(pick.code) }
     }
+}
+
+spec fn tolerates(pick: Pick, other: Pick) -> Bool {
+  (every group, codes in pick.option.not_with { group != other.group or not codes.has(other.code) })
+    and (every id in pick.option.rules_out {
+      not other.option.requires.has(id) and not other.option.includes.has(id)
+    })
+    and (pick.option.charge_percent is none or pick.group != other.group or pick.code != other.code)
 }
 
 // A refusal points at the leftmost option whose own rule is broken.
@@ -42,6 +50,8 @@ fn check_pick(picks: [Pick], i: Size) fails Refusal {
 }
 
 fn objects_to(pick: Pick, other: Pick) -> Bool {
+  claim result == not tolerates(pick, other)
+
   is_excluded = pick.option.not_with.get(other.group) is some(codes) and codes.has(other.code)
   brings_banned_part = pick.option.rules_out.any(id => other.option.brings(id))
 

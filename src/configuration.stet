@@ -4,7 +4,7 @@ import ./compatibility { are_compatible, check_compatible }
 import ./decoding { Pick, decode }
 import ./items { Item, items_for, settles_part }
 import ./layout { Bay, arrange, houses }
-import ./sizing { additions_for, are_fair_additions, is_powered }
+import ./sizing { additions_for, is_powered }
 
 // Only a Configuration can be priced, so every quote keeps these claims.
 pub type Configuration {
@@ -21,6 +21,10 @@ pub fn configure(catalog: Catalog, code: Str) -> Configuration {
   claim if succeeds { identical(result.picks, decode(catalog, code)) }
   claim if succeeds {
     every id, _ in catalog.parts { settles_part(result.items, result.picks, id) }
+  }
+
+  claim if succeeds {
+    every item in result.items { catalog.parts.get(item.id) == item.part }
   }
 
   picks = decode(catalog, code)

@@ -16,25 +16,36 @@ spec fn power_lacking(items: [Item]) -> Int {
   })
 }
 
-// None of these is an included or required part, or one that an option rules out.
-pub spec fn are_fair_additions(added: [Item], picks: [Pick]) -> Bool {
+// Each is a part as the catalog lists it, is marked as added, and isn't ruled out by an option.
+pub spec fn are_fair_additions(added: [Item], catalog: Catalog, picks: [Pick]) -> Bool {
   every item in added {
-    item.source == :added and every pick in picks { not pick.option.rules_out.has(item.id) }
+    catalog.parts.get(item.id) == item.part
+      and item.source == :added
+      and every pick in picks { not pick.option.rules_out.has(item.id) }
   }
+}
+
+spec fn are_racks(items: [Item]) -> Bool {
+  every item in items { item.part.kind == :rack }
 }
 
 // Returns the cheapest supplies of one model and racks of one model with which the items work. The
 // two are chosen together, since a cheap supply may take so many slots that it costs a rack.
 pub fn additions_for(catalog: Catalog, picks: [Pick], items: [Item]) -> List<Item> {
   claim if succeeds {
-    is_powered(items + result) and are_fair_additions(result, picks)
+    is_powered(items + result) and are_fair_additions(result, catalog, picks)
   }
+
+  // Nobody pays for a supply when those that the options bring are enough.
+  claim if succeeds and is_powered(items) { are_racks(result) }
 
   var cheapest: List<Item>? = none, homeless: Item? = none
   for supplies in supply_choices(catalog, picks, items) {
     invariant if cheapest is some(best) {
-      is_powered(items + best) and are_fair_additions(best, picks)
+      is_powered(items + best) and are_fair_additions(best, catalog, picks)
     }
+
+    invariant if cheapest is some(best) and is_powered(items) { are_racks(best) }
 
     racks = cheapest_racks(catalog, picks, items + supplies) catch NoRoom(no_room) {
       homeless = no_room.item
@@ -55,8 +66,12 @@ pub fn additions_for(catalog: Catalog, picks: [Pick], items: [Item]) -> List<Ite
 fn supply_choices(catalog: Catalog, picks: [Pick], items: [Item]) -> List<List<Item>> {
   claim if succeeds {
     every choice in result {
-      is_powered(items + choice) and are_fair_additions(choice, picks)
+      is_powered(items + choice) and are_fair_additions(choice, catalog, picks)
     }
+  }
+
+  claim if succeeds and is_powered(items) {
+    every choice in result { choice.is_empty() }
   }
 
   lacking = watts_lacking(items)
@@ -92,7 +107,9 @@ fn watts_lacking(items: [Item]) -> Fine {
 
 // Returns nothing if the items' own racks have room.
 fn cheapest_racks(catalog: Catalog, picks: [Pick], items: [Item]) -> List<Item> {
-  claim if succeeds { is_powered(result) and are_fair_additions(result, picks) }
+  claim if succeeds {
+    are_racks(result) and are_fair_additions(result, catalog, picks)
+  }
 
   var homeless = without_room(items) else return []
   causes = in_order(
@@ -101,7 +118,9 @@ fn cheapest_racks(catalog: Catalog, picks: [Pick], items: [Item]) -> List<Item> 
 
   var cheapest: List<Item>? = none
   for id, part in catalog.parts {
-    invariant if cheapest is some(best) { is_powered(best) and are_fair_additions(best, picks) }
+    invariant if cheapest is some(best) {
+      are_racks(best) and are_fair_additions(best, catalog, picks)
+    }
 
     if part.kind != :rack or not may_add(id, part, picks) { continue }
     quantity = racks_needed(id, part, items) catch NoRoom(no_room) {
