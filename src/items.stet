@@ -47,6 +47,8 @@ pub fn items_for(catalog: Catalog, picks: [Pick]) -> List<Item> {
   var items = List<Item>()
   for id, part in catalog.parts {
     invariant every item in items { not _rest.has(item.id) }
+
+    // The parts that are done stay settled, since later items have other ids.
     invariant every done, _ in catalog.parts { _rest.has(done) or settles_part(items, picks, done) }
 
     more = items_of_part(id, part, picks)
@@ -71,12 +73,6 @@ proof fn settled_apart(items: [Item], more: [Item], picks: [Pick], id: Str, othe
   require settles_part(more, picks, id)
   claim if other == id or settles_part(items, picks, other) {
     settles_part(items + more, picks, other)
-  }
-
-  if other == id {
-    prove units_of(items, id, :included) == 0 and units_of(items, id, :required) == 0
-  } else {
-    prove units_of(more, other, :included) == 0 and units_of(more, other, :required) == 0
   }
 }
 

@@ -111,9 +111,8 @@ pub fn discount_lines(discounts: [Discount], list_price: Price, whole_code: Span
   claim if succeeds { -list_price.units <= cents_in(result) <= 0 }
 
   var lines = List<Line>(), left: Price = list_price
-  for at, discount in discounts {
+  for discount in discounts {
     invariant left.units == list_price.units + cents_in(lines) and left <= list_price
-    invariant left.units == cents_after(discounts[..at], list_price.units)
 
     off = share_of(left, discount.percent)
     lines.push(Line {

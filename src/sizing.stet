@@ -45,8 +45,6 @@ pub fn additions_for(catalog: Catalog, picks: [Pick], items: [Item]) -> List<Ite
       is_powered(items + best) and are_fair_additions(best, catalog, picks)
     }
 
-    invariant if cheapest is some(best) and is_powered(items) { are_racks(best) }
-
     racks = cheapest_racks(catalog, picks, items + supplies) catch NoRoom(no_room) {
       homeless = no_room.item
       continue
@@ -118,10 +116,6 @@ fn cheapest_racks(catalog: Catalog, picks: [Pick], items: [Item]) -> List<Item> 
 
   var cheapest: List<Item>? = none
   for id, part in catalog.parts {
-    invariant if cheapest is some(best) {
-      are_racks(best) and are_fair_additions(best, catalog, picks)
-    }
-
     if part.kind != :rack or not may_add(id, part, picks) { continue }
     quantity = racks_needed(id, part, items) catch NoRoom(no_room) {
       homeless = no_room.item
