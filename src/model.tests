@@ -1,9 +1,10 @@
 // Compares whole quotes, on generated catalogs, with a model that handles one unit at a time.
 import ./amounts { Fine, Money, Quantity }
 import ./catalog { Catalog, Discount, Draft, Group, Option, Part, PartKind }
-import ./lines { Line }
+import ./items { Source }
+import ./lines { Basis, Line }
 import ./quoting { Terms, quote }
-import ./refusal { Refusal }
+import ./refusal { Reason, Refusal, Span }
 import ./sample { sample }
 
 table Id   | kind: PartKind {
@@ -24,10 +25,12 @@ data Stats { cents: Number, size: Small, power: Small, grams: Number }
 data Choice { cents: Number, percent: Whole?, requires: [(Id, Small)?; 2], includes: (Id, Small)? }
 
 // Each choice is the only option of its own one-character group. A fifth bans a part.
+// The parts in `never_added` only come with an option.
 data World {
   stats: [Stats; 7],
   choices: [Choice; 4],
   banned: Id?,
+  never_added: [Id?; 2],
   discounts: [Whole; 2],
   copper: Number,
 }
@@ -74,6 +77,7 @@ fn World.catalog(self) -> Catalog {
         slots: @slots(id),
         watts: Fine.units(@watts(id) * 10_000),
         copper_kg: Fine.units(@of(id).grams * 10),
+        added_as_needed: not @never_added.has(id),
       },
     ),
   )
@@ -101,101 +105,214 @@ fn World.catalog(self) -> Catalog {
   })
 }
 
-fn World.fits(self, ids: [Id]) -> Bool {
+// The index of the first unit that finds no room, if there is one.
+fn World.homeless(self, ids: [Id]) -> Int? {
   var free = ids.filter(id => id.kind == :rack).map(id => @slots(id))
   for width in reverse 1..=3 {
-    for _ in ids.filter(id => id.kind != :rack and @slots(id) == width) {
-      free[free.find_where(slots => slots >= width) else return false] -= width
+    for at, id in ids {
+      if id.kind == :rack or @slots(id) != width { continue }
+      free[free.find_where(slots => slots >= width) else return at] -= width
     }
   }
 
-  true
+  none
 }
 
-// The cheapest supplies and racks to add, or none if no rack will do.
-fn World.additions(self, ids: [Id]) -> List<Id>? {
-  var ways = List<List<Id>>()
-  for supply in Id.all.filter(id => id.kind == :supply and id != @banned) {
-    for rack in Id.all.filter(id => id.kind == :rack and id != @banned) {
+fn World.lacking(self, ids: [Id]) -> Int {
+  ids.sum(id => if id.kind == :supply { -@watts(id) } else { @watts(id) })
+}
+
+fn World.addable(self, kind: PartKind) -> List<Id> {
+  Id.all.filter(id => id.kind == kind and id != @banned and not @never_added.has(id))
+}
+
+fn Choice.brings(self) -> List<Id> { units(@requires) + units([@includes]) }
+
+fn World.draws(self, id: Id) -> Bool { id.kind != :supply and @watts(id) > 0 }
+
+const ban_position = 4
+
+fn span_at(position: Int) -> Span { Span { start: position, end: position + 1 } }
+
+fn World.positions(self, matters: fn(Choice) -> Bool) -> List<Int> {
+  [0, 1, 2, 3].filter(at => matters(@choices[at]))
+}
+
+fn World.last_to_bring(self, matters: fn(Id) -> Bool) -> Span {
+  span_at(@positions(choice => choice.brings().any(matters)).last() else panic("one brings it"))
+}
+
+// The cheapest racks and supplies to add.
+fn World.additions(self, ids: [Id]) -> List<Id> fails Refusal {
+  var powered: List<List<Id>> = [[]]
+  if @lacking(ids) > 0 {
+    powered = @addable(:supply).map(supply => {
       var added = List<Id>()
-      while (ids + added).sum(id => if id.kind == :supply { @watts(id) } else { -@watts(id) }) < 0 {
-        added.push(supply)
+      while @lacking(ids + added) > 0 { added.push(supply) }
+      added
+    })
+  }
+
+  last_tried = powered.last() else {
+    reason = Reason.no_supply(Fine.units(@lacking(ids) * 10_000))
+    fail Refusal { at: @last_to_bring(id => @draws(id)), reason }
+  }
+
+  var ways = List<List<Id>>()
+  for supplies in powered {
+    if @homeless(ids + supplies) is none { ways.push(supplies) }
+    for rack in @addable(:rack) {
+      var added = copy supplies
+      for _ in ids + supplies {
+        if @homeless(ids + added) is not none { added.insert(0, rack) }
       }
 
-      for _ in 0..ids.size + added.size {
-        if not @fits(ids + added) { added.push(rack) }
-      }
-
-      if @fits(ids + added) { ways.push(added) }
+      if @homeless(ids + added) is none { ways.push(added) }
     }
   }
 
-  ways.min_by(way => way.sum(id => @of(id).cents))
+  ways.min_by(way => way.sum(id => @of(id).cents)) else {
+    at = @homeless(ids + last_tried) else panic("they didn't fit")
+    part = (ids + last_tried)[at]
+    blamed = @last_to_bring(id => if at < ids.size { id == part } else { @draws(id) })
+    fail Refusal { at: blamed, reason: :no_rack(part.name) }
+  }
 }
 
 fn percent_of(cents: Int, percent: Int) -> Int { (cents * percent + 50) / 100 }
 
-fn positions(line: Line) -> List<Int> { line.causes.map(span => span.start) }
+fn line(name: Str, basis: Basis, cents: Int, positions: [Int]) -> Line {
+  var sorted = positions.sorted()
+  sorted.dedup()
+  Line { name, basis, amount: Money.units(cents), causes: sorted.map(span_at) }
+}
 
-test "a quote agrees with the model" (world: World) {
-  included = world.choices.flat_map(choice => units([choice.includes]))
-  var unused = copy included, bought = List<Id>()
-  for id in world.choices.flat_map(choice => units(choice.requires)) {
-    if unused.find(id) is some(at) { _ = unused.remove(at) } else { bought.push(id) }
+fn World.part_line(self, id: Id, quantity: Int, source: Source, positions: [Int]) -> Line {
+  each = if source == :included { 0 } else { @of(id).cents }
+  line(id.name, :part(id.name, quantity, Money.units(each), source), each * quantity, positions)
+}
+
+fn share(percent: Int, cents: Int) -> Basis {
+  :share(Fine.units(percent * 10_000), Money.units(cents))
+}
+
+// One unit of a part, and the positions in the code that it's due to.
+data Unit { id: Id, source: Source, positions: List<Int> }
+
+fn World.ordered(self) -> List<Unit> {
+  included = @choices.flat_map(choice => units([choice.includes]))
+  var unused = copy included
+  var ordered = included.map(id => Unit {
+    id,
+    source: :included,
+    positions: @positions(choice => units([choice.includes]).has(id)),
+  })
+
+  for id in @choices.flat_map(choice => units(choice.requires)) {
+    if unused.find(id) is some(at) {
+      _ = unused.remove(at)
+    } else {
+      positions = @positions(choice => units(choice.requires).has(id))
+      ordered.push(Unit { id, source: :required, positions })
+    }
   }
 
-  terms = Terms {
-    discounts: world.discounts.map(off => Discount {
-      name: "off",
-      percent: Fine.units(off * 10_000),
-    }),
-    copper_per_kg: Fine.units(world.copper * 100),
+  ordered.sorted_by(unit => Int(unit.id))
+}
+
+fn positions_of(among: [Unit], matters: fn(Id) -> Bool) -> List<Int> {
+  among.filter(unit => matters(unit.id)).flat_map(unit => unit.positions)
+}
+
+// An added unit is due to whatever uses it, and to a ban on another of its kind.
+fn World.delivered(self) -> List<Unit> fails Refusal {
+  if @positions(choice => choice.brings().any(id => id == @banned)).first() is some(at) {
+    fail Refusal { at: span_at(ban_position), reason: :incompatible("ban", "choice", span_at(at)) }
   }
 
-  ordered = (included + bought).sorted_by(id => Int(id))
-  if ordered.any(id => id == world.banned) {
-    expect quote(world.catalog(), "xxxxx", terms) fails Refusal {
-      reason: :incompatible(_, _, _),
-      ..,
+  ordered = @ordered()
+  added = @additions(ordered.map(unit => unit.id))
+  ban: List<Int> = [ban_position]
+  supplies = added.filter(id => id.kind == :supply).map(id => Unit {
+    id,
+    source: :added,
+    positions: positions_of(ordered, other => @draws(other))
+      + ban.filter(_ => @banned?.kind == :supply),
+  })
+
+  racks = added.filter(id => id.kind == :rack).map(id => Unit {
+    id,
+    source: :added,
+    positions: positions_of(ordered + supplies, other => other.kind != :rack and @slots(other) > 0)
+      + ban.filter(_ => @banned?.kind == :rack),
+  })
+
+  ordered + racks + supplies
+}
+
+fn World.terms(self) -> Terms {
+  Terms {
+    discounts: @discounts.map(off => Discount { name: "{off}", percent: Fine.units(off * 10_000) }),
+    copper_per_kg: Fine.units(@copper * 100),
+  }
+}
+
+test "a quote agrees with the model, line by line" (world: World) {
+  delivered = world.delivered() catch expected {
+    _ = quote(world.catalog(), "xxxxx", world.terms()) catch Refusal(refusal) {
+      expect refusal == expected
+      return
     }
 
-    return
+    panic("it should have been refused at {expected.message()}")
   }
 
-  added = world.additions(ordered) else {
-    expect quote(world.catalog(), "xxxxx", terms) fails Refusal { reason: :no_rack(_), .. }
-    return
-  }
+  priced = quote(world.catalog(), "xxxxx", world.terms())
 
-  hardware =
-    world.choices.sum(choice => choice.cents) + (bought + added).sum(id => world.of(id).cents)
-  var net = hardware + world.choices.sum(choice => percent_of(hardware, choice.percent else 0))
-  for off in world.discounts { net -= percent_of(net, off) }
-  grams = (ordered + added).sum(id => world.of(id).grams)
-  net += (grams * max(world.copper - base_copper, 0) + 500) / 1000
+  options = world
+    .positions(choice => choice.cents > 0)
+    .map(at => line("choice", :option, world.choices[at].cents, [at]))
+  parts = delivered
+    .chunks_by(unit => (unit.id, unit.source))
+    .map(run => world.part_line(run[0].id, run.size, run[0].source, run[0].positions))
+  expect priced.hardware == options + parts
 
-  priced = quote(world.catalog(), "xxxxx", terms)
+  hardware = world.choices.sum(choice => choice.cents)
+    + delivered.filter(unit => unit.source != :included).sum(unit => world.of(unit.id).cents)
   expect priced.hardware_price.units == hardware
-  expect priced.net_price.units == net
 
-  for line in priced.hardware {
-    :part(name, quantity, _, source) = line.basis else continue
-    id = Id.from_name(name) else panic("every part has an Id")
-    expect quantity == match source {
-      :included => included.count(other => other == id)
-      :required => bought.count(other => other == id)
-      :added => added.count(other => other == id)
-    }
+  var net = hardware, charges = List<Line>(), discounts = List<Line>()
+  for at, choice in world.choices {
+    percent = choice.percent else continue
+    charges.push(line("choice", share(percent, hardware), percent_of(hardware, percent), [at]))
+    net += percent_of(hardware, percent)
+  }
 
-    if source == :added { continue }
-    expect positions(line) == [0, 1, 2, 3].filter(at => {
-      choice = world.choices[at]
-      if source == :included {
-        units([choice.includes]).has(id)
-      } else {
-        units(choice.requires).has(id)
-      }
+  expect priced.charges == charges and priced.list_price.units == net
+
+  for off in world.discounts {
+    discounts.push(Line {
+      name: "{off}",
+      basis: share(off, net),
+      amount: Money.units(-percent_of(net, off)),
+      causes: [Span { start: 0, end: 5 }],
     })
+
+    net -= percent_of(net, off)
+  }
+
+  expect priced.discounts == discounts and priced.discounted_price.units == net
+
+  grams = delivered.sum(unit => world.of(unit.id).grams)
+  rate = max(world.copper - base_copper, 0)
+  copper = (grams * rate + 500) / 1000
+  expect priced.net_price.units == net + copper
+  if grams == 0 {
+    expect priced.surcharges.is_empty()
+  } else {
+    basis = Basis.metal(Fine.units(grams * 10), Fine.units(rate * 100))
+    positions = positions_of(delivered, id => world.of(id).grams > 0)
+    expect priced.surcharges == [line("Copper surcharge", basis, copper, positions)]
   }
 }
 

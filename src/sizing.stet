@@ -1,6 +1,6 @@
 // Adds the supplies and racks that the modules still need.
 import ./amounts { Count, Fine, Money, Quantity, TooLarge, Watts, add, add_counts, times }
-import ./catalog { Catalog, Part, PartKind }
+import ./catalog { Catalog, Option, Part, PartKind }
 import ./decoding { Pick }
 import ./items { Item, causes_where }
 import ./layout { NoRoom, arrange }
@@ -56,7 +56,15 @@ pub fn additions_for(catalog: Catalog, picks: [Pick], items: [Item]) -> List<Ite
 
   cheapest else {
     item = homeless else panic("there's always a choice of supplies to try")
-    fail Refusal { at: rightmost(item.causes), reason: :no_rack(item.part.name) }
+
+    // No option brings a supply that's added, so that's blamed on the power that's drawn.
+    at = if item.source == :added {
+      last_to_draw_power(catalog, picks)
+    } else {
+      rightmost(picks, option => option.brings(item.id))
+    }
+
+    fail Refusal { at, reason: :no_rack(item.part.name) }
   }
 }
 
@@ -85,7 +93,7 @@ fn supply_choices(catalog: Catalog, picks: [Pick], items: [Item]) -> List<List<I
   }
 
   if choices.is_empty() {
-    fail Refusal { at: rightmost(consumers), reason: :no_supply(lacking) }
+    fail Refusal { at: last_to_draw_power(catalog, picks), reason: :no_supply(lacking) }
   }
 
   choices
@@ -169,5 +177,13 @@ fn list_price(items: [Item]) -> Money {
   total
 }
 
-// A shortage is blamed on the last option that adds to it.
-fn rightmost(causes: [Span]) -> Span { causes.last() else panic("every item has a cause") }
+fn last_to_draw_power(catalog: Catalog, picks: [Pick]) -> Span {
+  rightmost(picks, option => catalog.parts.any((id, part) => {
+    part.watts_drawn() > 0 and option.brings(id)
+  }))
+}
+
+// A shortage is blamed on the last option that has a share in it.
+fn rightmost(picks: [Pick], has_share: pure fn(Option) -> Bool) -> Span {
+  picks.last_where(pick => has_share(pick.option))?.span else panic("some option is short")
+}

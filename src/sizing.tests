@@ -60,3 +60,18 @@ test "a code is refused if no rack would hold a module" {
   expect added_for("RC5-K1D-DDXX-00", no_racks).is_empty()
   expect added_for("RC5-K1D-DDDX-00", no_racks)[0].contains("there's no room")
 }
+
+test "a shortage is blamed on the last option that brings the part, even if it's included" {
+  with_kit_cpu = sample_json.replace(`"48-hour burn-in",`, `"Burn-in", "requires": {"CPU-1": 1},`)
+  too_wide = Catalog.read(with_kit_cpu.replace(`1, "watts": 8`, `10, "watts": 8`))
+  expect added_for("RC5-K1D-XXXX-0B", too_wide)[0].starts_with("position 15: there's no room")
+
+  too_weak = with_kit_cpu.replace(`"watts": 40`, `"watts": 7, "added_as_needed": false`)
+  expect added_for("RC5-K1D-XXXX-0B", Catalog.read(too_weak))
+    == ["position 15: 1 W are lacking, and no supply may be added"]
+}
+
+test "a supply that no rack would hold is blamed on the last option that draws power" {
+  expect added_for("RC5-C1D-XXXX-00", sample_with(`1, "watts": 40`, `10, "watts": 40`))[0]
+    .starts_with(`position 5-6: there's no room for "40 W supply, 24 V DC"`)
+}
