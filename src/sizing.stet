@@ -166,9 +166,13 @@ fn restrictions_on(kind: PartKind, catalog: Catalog, picks: [Pick]) -> List<Span
     .map(pick => pick.span)
 }
 
+// A price that doesn't fit is dearer than any that does, so it only matters if it's the sole
+// choice.
 fn is_cheaper(items: [Item], best_so_far: List<Item>?) -> Bool {
   best = best_so_far else return true
-  list_price(items) < list_price(best)
+  price = list_price(items) catch _ { return false }
+  best_price = list_price(best) catch _ { return true }
+  price < best_price
 }
 
 fn list_price(items: [Item]) -> Money {

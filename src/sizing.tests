@@ -75,3 +75,10 @@ test "a supply that no rack would hold is blamed on the last option that draws p
   expect added_for("RC5-C1D-XXXX-00", sample_with(`1, "watts": 40`, `10, "watts": 40`))[0]
     .starts_with(`position 5-6: there's no room for "40 W supply, 24 V DC"`)
 }
+
+test "a model whose price wouldn't fit in 64 bits loses to one whose price does" {
+  largest = "92233720368547758.07"
+  expect added_for("RC5-C2A-DDMR-00", sample_with("160.00", largest))[0].starts_with("1 RACK-9")
+  expect added_for("RC5-C2A-DDMR-00", sample_with("130.00", largest))[1].starts_with("1 PS-AC75")
+  expect added_for("RC5-C2A-DDMR-00", sample_with("235.00", largest))[1].starts_with("2 PS-AC30")
+}
