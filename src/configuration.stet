@@ -3,7 +3,7 @@ import ./catalog { Catalog }
 import ./compatibility { are_compatible, check_compatible }
 import ./decoding { Pick, decode }
 import ./items { Item, items_for, settles_part }
-import ./layout { Bay, arrange, houses }
+import ./layout { Bay, houses, uses_added_racks }
 import ./sizing { additions_for, is_powered }
 
 // Only a Configuration can be priced, so every quote keeps these claims.
@@ -16,6 +16,7 @@ pub type Configuration {
   claim are_compatible(@picks)
   claim is_powered(@items)
   claim houses(@layout, @items)
+  claim uses_added_racks(@layout)
 
 pub fn configure(catalog: Catalog, code: Str) -> Configuration {
   claim if succeeds { identical(result.picks, decode(catalog, code)) }
@@ -31,7 +32,5 @@ pub fn configure(catalog: Catalog, code: Str) -> Configuration {
   check_compatible(picks)
   ordered = items_for(catalog, picks)
   added = additions_for(catalog, picks, ordered)
-  items = ordered + added
-  layout = arrange(items) catch _ { panic("the racks were chosen so that the items fit") }
-  Configuration { code, picks, items, layout }
+  Configuration { code, picks, items: ordered + added.items, layout: added.layout }
 }

@@ -41,7 +41,7 @@ pub fn items_for(catalog: Catalog, picks: [Pick]) -> List<Item> {
   }
 
   claim if succeeds {
-    every item in result { not item.causes.is_empty() }
+    every item in result { not item.causes.is_empty() and item.source != :added }
   }
 
   var items = List<Item>()
@@ -80,7 +80,7 @@ fn items_of_part(id: Str, part: Part, picks: [Pick]) -> List<Item> {
   claim if succeeds { settles_part(result, picks, id) }
   claim if succeeds {
     every item in result {
-      item.id == id and item.part == part and not item.causes.is_empty()
+      item.id == id and item.part == part and not item.causes.is_empty() and item.source != :added
     }
   }
 

@@ -1,6 +1,6 @@
 // Places the modules in the racks. Comparing totals wouldn't do, since a wide module can't straddle
 // two racks.
-import ./amounts { Count, Quantity }
+import ./amounts { Count, Quantity, add_counts }
 import ./items { Item, Source }
 
 // `count` units of a part, each of which takes `slots` slots.
@@ -23,18 +23,37 @@ pub data NoRoom { item: Item }
 
 // The layout has exactly the racks among the items, and holds exactly the items that take slots.
 pub spec fn houses(layout: [Bay], items: [Item]) -> Bool {
-  every id: Text, slots: Int {
-    racks_in(layout, id, slots) == racks_among(items, id, slots)
-      and modules_in(layout, id, slots) == modules_among(items, id, slots)
-  }
+  (every id: Text, slots: Int, source: Source {
+    racks_in(layout, id, slots, source) == racks_among(items, id, slots, source)
+  })
+    and every id: Text, slots: Int {
+      modules_in(layout, id, slots) == modules_among(items, id, slots)
+    }
 }
 
-spec fn racks_in(layout: [Bay], id: Str, slots: Int) -> Int {
-  layout.sum(bay => if bay.rack_id == id and bay.slots == slots { bay.count } else { 0 })
+// Nobody pays for an added rack that holds nothing.
+pub spec fn uses_added_racks(layout: [Bay]) -> Bool {
+  every bay in layout { bay.source != :added or not bay.modules.is_empty() }
 }
 
-spec fn racks_among(items: [Item], id: Str, slots: Int) -> Int {
-  items.sum(item => if item.part.kind == :rack { units_if(item, id, slots) } else { 0 })
+pub spec fn has_no_added_rack(items: [Item]) -> Bool {
+  every item in items { item.source != :added or item.part.kind != :rack }
+}
+
+spec fn racks_in(layout: [Bay], id: Str, slots: Int, source: Source) -> Int {
+  layout.sum(bay => if bay.rack_id == id and bay.slots == slots and bay.source == source {
+    bay.count
+  } else {
+    0
+  })
+}
+
+spec fn racks_among(items: [Item], id: Str, slots: Int, source: Source) -> Int {
+  items.sum(item => if item.part.kind == :rack and item.source == source {
+    units_if(item, id, slots)
+  } else {
+    0
+  })
 }
 
 spec fn modules_in(layout: [Bay], id: Str, slots: Int) -> Int {
@@ -64,12 +83,21 @@ spec fn units_if(item: Item, id: Str, slots: Int) -> Int {
 // The widest modules go first, each into the first rack with room.
 pub fn arrange(items: [Item]) -> List<Bay> fails NoRoom {
   claim if succeeds { houses(result, items) }
+  claim if succeeds and has_no_added_rack(items) {
+    every bay in result { bay.source != :added }
+  } by {
+    if succeeds {
+      prove every bay in result { not has_no_added_rack(items) or bay.source != :added } by {
+        bay_is_among(result, items, bay)
+      }
+    }
+  }
 
   var layout = empty_racks(items)
   widest_first = items.sorted_by(item => -item.part.slots)
   for at, item in widest_first {
-    invariant every id: Text, slots: Int {
-      racks_in(layout, id, slots) == racks_among(items, id, slots)
+    invariant every id: Text, slots: Int, source: Source {
+      racks_in(layout, id, slots, source) == racks_among(items, id, slots, source)
         and modules_in(layout, id, slots) == modules_among(widest_first[..at], id, slots)
     }
 
@@ -79,9 +107,72 @@ pub fn arrange(items: [Item]) -> List<Bay> fails NoRoom {
   layout
 }
 
+// Some racks or supplies to add, and the layout of everything once they're there.
+pub data Additions { items: List<Item>, layout: List<Bay> }
+
+// Offers a spare rack like `model` for every module, after the items' own racks, and keeps those
+// that get used.
+pub fn arrange_with_spares(items: [Item], model: Item) -> Additions {
+  proved require has_no_added_rack(items) and model.source == :added and model.part.kind == :rack
+  claim if succeeds {
+    houses(result.layout, items + result.items) and uses_added_racks(result.layout)
+  }
+
+  claim if succeeds {
+    every item in result.items { item == Item { ..model, quantity: item.quantity } }
+  }
+
+  var modules: Count = 0
+  for item in items {
+    if item.part.slots_taken() > 0 { modules = add_counts(modules, item.quantity) }
+  }
+
+  with_spares = items + like(model, modules)
+  offered = arrange(with_spares)
+  prove every bay in offered {
+    bay.source != :added or (bay.rack_id == model.id and bay.slots == model.part.slots)
+  } by {
+    bay_is_among(offered, with_spares, bay)
+  }
+
+  layout = offered.filter(bay => bay.source != :added or not bay.modules.is_empty())
+  used = layout.sum(bay => if bay.source == :added { bay.count } else { 0 })
+  prove every id: Text, slots: Int {
+    modules_in(layout, id, slots) == modules_in(offered, id, slots)
+  }
+
+  prove every id: Text, slots: Int, source: Source {
+    source == :added or racks_in(layout, id, slots, source) == racks_in(offered, id, slots, source)
+  }
+
+  prove every id: Text, slots: Int {
+    racks_in(layout, id, slots, :added)
+      == if id == model.id and slots == model.part.slots { used } else { 0 }
+  }
+
+  prove every id: Text, slots: Int { racks_among(items, id, slots, :added) == 0 }
+  Additions { items: like(model, used), layout }
+}
+
+proof fn bay_is_among(layout: [Bay], items: [Item], bay: Bay) {
+  require houses(layout, items) and layout.has(bay)
+  claim any item in items {
+    item.part.kind == :rack
+      and item.id == bay.rack_id
+      and item.part.slots == bay.slots
+      and item.source == bay.source
+  }
+
+  prove racks_in(layout, bay.rack_id, bay.slots, bay.source) > 0
+}
+
+fn like(model: Item, quantity: Count) -> List<Item> {
+  if quantity == 0 { [] } else { [Item { ..model, quantity }] }
+}
+
 fn empty_racks(items: [Item]) -> List<Bay> {
-  claim every id: Text, slots: Int {
-    racks_in(result, id, slots) == racks_among(items, id, slots)
+  claim every id: Text, slots: Int, source: Source {
+    racks_in(result, id, slots, source) == racks_among(items, id, slots, source)
       and modules_in(result, id, slots) == 0
   }
 
@@ -104,8 +195,8 @@ fn empty_racks(items: [Item]) -> List<Bay> {
 fn place(edit layout: List<Bay>, item: Item) fails NoRoom {
   require item.part.slots > 0
   claim if succeeds {
-    every id: Text, slots: Int {
-      racks_in(layout, id, slots) == racks_in(old layout, id, slots)
+    every id: Text, slots: Int, source: Source {
+      racks_in(layout, id, slots, source) == racks_in(old layout, id, slots, source)
         and modules_in(layout, id, slots)
           == modules_in(old layout, id, slots) + units_if(item, id, slots)
     }
@@ -114,8 +205,8 @@ fn place(edit layout: List<Bay>, item: Item) fails NoRoom {
   width = item.part.slots
   var left: Count = item.quantity
   while left > 0 {
-    invariant every id: Text, slots: Int {
-      racks_in(layout, id, slots) == racks_in(old layout, id, slots)
+    invariant every id: Text, slots: Int, source: Source {
+      racks_in(layout, id, slots, source) == racks_in(old layout, id, slots, source)
         and modules_in(layout, id, slots)
           == modules_in(old layout, id, slots)
             + if item.id == id and width == slots { item.quantity - left } else { 0 }
@@ -133,8 +224,8 @@ fn place(edit layout: List<Bay>, item: Item) fails NoRoom {
 fn fit(edit layout: List<Bay>, at: Size, racks: Quantity, fitting: Fitting) {
   require at < layout.size and racks <= layout[at].count
   require fitting.slots * fitting.count <= layout[at].free_slots
-  claim every id: Text, slots: Int {
-    racks_in(layout, id, slots) == racks_in(old layout, id, slots)
+  claim every id: Text, slots: Int, source: Source {
+    racks_in(layout, id, slots, source) == racks_in(old layout, id, slots, source)
   }
 
   claim every id: Text, slots: Int {
@@ -154,4 +245,9 @@ fn fit(edit layout: List<Bay>, at: Size, racks: Quantity, fitting: Fitting) {
   if racks < bay.count {
     layout.insert(at + 1, Bay { ..bay, count: bay.count - racks })
   }
+}
+
+// The order of the items doesn't matter.
+pub proof fn houses_either_way(layout: [Bay], a: [Item], b: [Item], c: [Item]) {
+  claim if houses(layout, a + b + c) { houses(layout, a + (c + b)) }
 }

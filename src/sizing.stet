@@ -1,9 +1,12 @@
 // Adds the supplies and racks that the modules still need.
-import ./amounts { Count, Fine, Money, Quantity, TooLarge, Watts, add, add_counts, times }
+import ./amounts { Fine, Money, add, times }
 import ./catalog { Catalog, Option, Part, PartKind }
 import ./decoding { Pick }
 import ./items { Item, causes_where }
-import ./layout { NoRoom, arrange }
+import ./layout {
+  Additions, NoRoom, arrange, arrange_with_spares, has_no_added_rack, houses, houses_either_way,
+  uses_added_racks,
+}
 import ./refusal { Reason, Refusal, Span, in_order }
 
 pub spec fn is_powered(items: [Item]) -> Bool { power_lacking(items) <= 0 }
@@ -31,18 +34,26 @@ spec fn are_racks(items: [Item]) -> Bool {
 
 // Returns the cheapest supplies of one model and racks of one model with which the items work. The
 // two are chosen together, since a cheap supply may take so many slots that it costs a rack.
-pub fn additions_for(catalog: Catalog, picks: [Pick], items: [Item]) -> List<Item> {
+pub fn additions_for(catalog: Catalog, picks: [Pick], items: [Item]) -> Additions {
+  proved require has_no_added_rack(items)
   claim if succeeds {
-    is_powered(items + result) and are_fair_additions(result, catalog, picks)
+    is_powered(items + result.items) and are_fair_additions(result.items, catalog, picks)
+  }
+
+  claim if succeeds {
+    houses(result.layout, items + result.items) and uses_added_racks(result.layout)
   }
 
   // Nobody pays for a supply when those that the options bring are enough.
-  claim if succeeds and is_powered(items) { are_racks(result) }
+  claim if succeeds and is_powered(items) { are_racks(result.items) }
 
-  var cheapest: List<Item>? = none, homeless: Item? = none
+  var cheapest: Additions? = none, homeless: Item? = none
   for supplies in supply_choices(catalog, picks, items) {
     invariant if cheapest is some(best) {
-      is_powered(items + best) and are_fair_additions(best, catalog, picks)
+      is_powered(items + best.items)
+        and are_fair_additions(best.items, catalog, picks)
+        and houses(best.layout, items + best.items)
+        and uses_added_racks(best.layout)
     }
 
     racks = cheapest_racks(catalog, picks, items + supplies) catch NoRoom(no_room) {
@@ -50,7 +61,8 @@ pub fn additions_for(catalog: Catalog, picks: [Pick], items: [Item]) -> List<Ite
       continue
     }
 
-    added = racks + supplies
+    proof houses_either_way(racks.layout, items, supplies, racks.items)
+    added = Additions { items: racks.items + supplies, layout: racks.layout }
     if is_cheaper(added, cheapest) { cheapest = added }
   }
 
@@ -72,7 +84,9 @@ pub fn additions_for(catalog: Catalog, picks: [Pick], items: [Item]) -> List<Ite
 fn supply_choices(catalog: Catalog, picks: [Pick], items: [Item]) -> List<List<Item>> {
   claim if succeeds {
     every choice in result {
-      is_powered(items + choice) and are_fair_additions(choice, catalog, picks)
+      is_powered(items + choice)
+        and are_fair_additions(choice, catalog, picks)
+        and has_no_added_rack(choice)
     }
   }
 
@@ -111,48 +125,45 @@ fn watts_lacking(items: [Item]) -> Fine {
   lacking
 }
 
-// Returns nothing if the items' own racks have room.
-fn cheapest_racks(catalog: Catalog, picks: [Pick], items: [Item]) -> List<Item> {
+// Adds nothing if the items' own racks have room.
+fn cheapest_racks(catalog: Catalog, picks: [Pick], items: [Item]) -> Additions {
+  proved require has_no_added_rack(items)
   claim if succeeds {
-    are_racks(result) and are_fair_additions(result, catalog, picks)
+    are_racks(result.items) and are_fair_additions(result.items, catalog, picks)
   }
 
-  var homeless = without_room(items) else return []
+  claim if succeeds {
+    houses(result.layout, items + result.items) and uses_added_racks(result.layout)
+  }
+
+  layout = arrange(items) catch no_room { return add_racks(catalog, picks, items, no_room.item) }
+  Additions { items: [], layout }
+}
+
+// `homeless` is the widest part for which the items' own racks have no room.
+fn add_racks(catalog: Catalog, picks: [Pick], items: [Item], homeless: Item) -> Additions {
+  proved require has_no_added_rack(items)
+  claim if succeeds {
+    are_racks(result.items) and are_fair_additions(result.items, catalog, picks)
+  }
+
+  claim if succeeds {
+    houses(result.layout, items + result.items) and uses_added_racks(result.layout)
+  }
+
   causes = in_order(
     causes_where(items, part => part.slots_taken() > 0) + restrictions_on(:rack, catalog, picks)
   )
 
-  var cheapest: List<Item>? = none
+  var cheapest: Additions? = none
   for id, part in catalog.parts {
     if part.kind != :rack or not may_add(id, part, picks) { continue }
-    quantity = racks_needed(id, part, items) catch NoRoom(no_room) {
-      homeless = no_room.item
-      continue
-    }
-
-    racks = [Item { id, part, quantity, source: :added, causes: copy causes }]
+    model = Item { id, part, quantity: 1, source: :added, causes: copy causes }
+    racks = arrange_with_spares(items, model) catch NoRoom(_) { continue }
     if is_cheaper(racks, cheapest) { cheapest = racks }
   }
 
   cheapest else fail NoRoom { item: homeless }
-}
-
-fn without_room(items: [Item]) -> Item? {
-  _ = arrange(items) catch no_room { return no_room.item }
-  none
-}
-
-// Offers a spare rack for every module, after the items' own racks, and counts those that get used.
-fn racks_needed(id: Str, rack: Part, items: [Item]) -> Quantity {
-  var modules = 0
-  for item in items {
-    if item.part.slots_taken() > 0 { modules = add_counts(modules, item.quantity) }
-  }
-
-  spares = Item { id, part: rack, quantity: modules, source: :added, causes: [] }
-  arrange(items + [spares])
-    .filter(bay => bay.source == :added and not bay.modules.is_empty())
-    .sum(bay => bay.count)
 }
 
 fn may_add(id: Str, part: Part, picks: [Pick]) -> Bool {
@@ -168,10 +179,10 @@ fn restrictions_on(kind: PartKind, catalog: Catalog, picks: [Pick]) -> List<Span
 
 // A price that doesn't fit is dearer than any that does, so it only matters if it's the sole
 // choice.
-fn is_cheaper(items: [Item], best_so_far: List<Item>?) -> Bool {
+fn is_cheaper(added: Additions, best_so_far: Additions?) -> Bool {
   best = best_so_far else return true
-  price = list_price(items) catch _ { return false }
-  best_price = list_price(best) catch _ { return true }
+  price = list_price(added.items) catch _ { return false }
+  best_price = list_price(best.items) catch _ { return true }
   price < best_price
 }
 

@@ -8,7 +8,7 @@ fn added_for(code: Str, catalog: Catalog) -> List<Text> {
     return [refusal.message()]
   }
 
-  added.map(item => "{item.quantity} {item.id} by {item.causes}")
+  added.items.map(item => "{item.quantity} {item.id} by {item.causes}")
 }
 
 test "racks and supplies are tied to the modules and the voltage" {
