@@ -56,6 +56,25 @@ pub type Catalog {
   pub readonly groups: List<Group>,
   pub readonly customers: Map<Text, List<Discount>>,
 }
+  claim every group in @groups { has_one_width(group) }
+  claim every group in @groups {
+    every _, option in group.options { can_be_met(option, @parts) }
+  }
+
+pub spec fn has_one_width(group: Group) -> Bool {
+  every code, _ in group.options { code.size == group.width() > 0 }
+}
+
+// Each part that the option brings is listed, and isn't one that it rules out.
+pub spec fn can_be_met(option: Option, parts: Map<Text, Part>) -> Bool {
+  every id: Text {
+    if has_part(option, id) { parts.has(id) and not option.rules_out.has(id) }
+  }
+}
+
+pub spec fn has_part(option: Option, id: Str) -> Bool {
+  option.requires.has(id) or option.includes.has(id)
+}
 
 pub data InvalidCatalog { message: Text }
 
@@ -66,6 +85,8 @@ pub fn Catalog.read(source: [u8]) -> Catalog {
 }
 
 pub fn Catalog.new(take draft: Draft) -> Catalog {
+  claim if succeeds { says_the_same(result, old draft) }
+
   if draft.groups.is_empty() { fail InvalidCatalog { message: "there are no groups" } }
   for group in draft.groups {
     if draft.group_fault(group) is some(fault) {
@@ -81,6 +102,14 @@ pub fn Catalog.new(take draft: Draft) -> Catalog {
 
   Draft { currency, copper_base_per_kg, parts, groups, customers } = take draft
   Catalog { currency, copper_base_per_kg, parts, groups, customers }
+}
+
+spec fn says_the_same(catalog: Catalog, draft: Draft) -> Bool {
+  catalog.currency == draft.currency
+    and catalog.copper_base_per_kg == draft.copper_base_per_kg
+    and identical(catalog.parts, draft.parts)
+    and identical(catalog.groups, draft.groups)
+    and identical(catalog.customers, draft.customers)
 }
 
 pub fn Part.slots_taken(self) -> Count {
@@ -102,6 +131,8 @@ pub fn Group.width(self) -> Size {
 }
 
 fn Draft.group_fault(self, group: Group) -> Text? {
+  claim if result is none { has_one_width(group) }
+
   if @groups.count(other => other.name == group.name) > 1 { return "its name is used twice" }
   if group.options.is_empty() { return "it has no options" }
   if not is_printable_ascii(group.prefix) { return "its prefix isn't printable ASCII" }
@@ -119,6 +150,8 @@ fn Draft.group_fault(self, group: Group) -> Text? {
 fn is_printable_ascii(text: Str) -> Bool { text.bytes.all(byte => byte is ' '..='~') }
 
 fn Draft.option_fault(self, option: Option) -> Text? {
+  claim if result is none { can_be_met(option, @parts) }
+
   for id in option.requires.keys() + option.includes.keys() + option.rules_out {
     if not @parts.has(id) { return "there's no part {id}" }
   }

@@ -1,4 +1,5 @@
 // Which options may be ordered together.
+import ./catalog { Catalog, can_be_met, has_part }
 import ./decoding { Pick }
 import ./refusal { Reason, Refusal }
 
@@ -60,4 +61,11 @@ fn objects_to(pick: Pick, other: Pick) -> Bool {
     pick.option.charge_percent is not none and pick.group == other.group and pick.code == other.code
 
   is_excluded or brings_banned_part or repeats_charge
+}
+
+// No option rules out a part that it or another brings.
+pub proof fn brought_is_allowed(catalog: Catalog, picks: [Pick], id: Str) {
+  require are_compatible(picks) and every pick in picks { can_be_met(pick.option, catalog.parts) }
+  require any pick in picks { has_part(pick.option, id) }
+  claim every pick in picks { not pick.option.rules_out.has(id) }
 }

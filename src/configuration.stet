@@ -1,8 +1,8 @@
 // Turns an order code into a controller that can be built.
-import ./catalog { Catalog }
-import ./compatibility { are_compatible, check_compatible }
+import ./catalog { Catalog, can_be_met }
+import ./compatibility { are_compatible, brought_is_allowed, check_compatible }
 import ./decoding { Pick, decode }
-import ./items { Item, items_for, settles_part }
+import ./items { Item, is_brought, items_for, settles_part, unlisted_is_settled }
 import ./layout { Bay, houses, uses_added_racks }
 import ./sizing { additions_for, is_powered }
 
@@ -20,8 +20,15 @@ pub type Configuration {
 
 pub fn configure(catalog: Catalog, code: Str) -> Configuration {
   claim if succeeds { identical(result.picks, decode(catalog, code)) }
+
+  // This covers every id, so a required part can't be dropped for being missing from the catalog.
   claim if succeeds {
-    every id, _ in catalog.parts { settles_part(result.items, result.picks, id) }
+    every id: Text { settles_part(result.items, result.picks, id) }
+  }
+
+  // Nothing is delivered that an option rules out.
+  claim if succeeds {
+    every item in result.items, pick in result.picks { not pick.option.rules_out.has(item.id) }
   }
 
   claim if succeeds {
@@ -31,6 +38,18 @@ pub fn configure(catalog: Catalog, code: Str) -> Configuration {
   picks = decode(catalog, code)
   check_compatible(picks)
   ordered = items_for(catalog, picks)
+  prove every pick in picks { can_be_met(pick.option, catalog.parts) }
+  prove every id: Text { settles_part(ordered, picks, id) } by {
+    unlisted_is_settled(catalog, ordered, picks, id)
+  }
+
+  prove every item in ordered {
+    every pick in picks { not pick.option.rules_out.has(item.id) }
+  } by {
+    is_brought(item, picks)
+    brought_is_allowed(catalog, picks, item.id)
+  }
+
   added = additions_for(catalog, picks, ordered)
   Configuration { code, picks, items: ordered + added.items, layout: added.layout }
 }

@@ -1,6 +1,6 @@
 // Works out the parts that the options bring, and which of them have to be paid for.
 import ./amounts { Count, Quantity, add_counts }
-import ./catalog { Catalog, Option, Part }
+import ./catalog { Catalog, Option, Part, can_be_met, has_part }
 import ./decoding { Pick }
 import ./refusal { Span, in_order }
 
@@ -25,6 +25,20 @@ pub spec fn settles_part(items: [Item], picks: [Pick], id: Str) -> Bool {
     and units_of(items, id, :required) == max(required - included, 0)
 }
 
+// The item's characters are those of the options that include its part, or of those that require
+// it.
+pub spec fn is_ordered_by(item: Item, picks: [Pick]) -> Bool {
+  match item.source {
+    :included => item.causes == spans_of(picks, option => option.includes.has(item.id))
+    :required => item.causes == spans_of(picks, option => option.requires.has(item.id))
+    :added => false
+  }
+}
+
+spec fn spans_of(picks: [Pick], matters: fn(Option) -> Bool) -> [Span] {
+  picks.filter(pick => matters(pick.option)).map(pick => pick.span)
+}
+
 // The characters that brought the items whose part passes the test, from left to right.
 pub fn causes_where(items: [Item], matters: fn(Part) -> Bool) -> List<Span> {
   in_order(items.flat_map(item => if matters(item.part) { item.causes } else { [] }))
@@ -41,7 +55,7 @@ pub fn items_for(catalog: Catalog, picks: [Pick]) -> List<Item> {
   }
 
   claim if succeeds {
-    every item in result { not item.causes.is_empty() and item.source != :added }
+    every item in result { is_ordered_by(item, picks) and not item.causes.is_empty() }
   }
 
   var items = List<Item>()
@@ -80,7 +94,10 @@ fn items_of_part(id: Str, part: Part, picks: [Pick]) -> List<Item> {
   claim if succeeds { settles_part(result, picks, id) }
   claim if succeeds {
     every item in result {
-      item.id == id and item.part == part and not item.causes.is_empty() and item.source != :added
+      item.id == id
+        and item.part == part
+        and is_ordered_by(item, picks)
+        and not item.causes.is_empty()
     }
   }
 
@@ -110,6 +127,10 @@ data Tally { units: Count, causes: List<Span> }
 
 fn tally(picks: [Pick], units_in: pure fn(Option) -> Count) -> Tally {
   claim if succeeds { result.units == picks.sum(pick => units_in(pick.option)) }
+  claim if succeeds {
+    result.causes == spans_of(picks, option => units_in(option) > 0)
+  }
+
   claim if succeeds { result.units == 0 or not result.causes.is_empty() }
 
   var units: Count = 0, causes = List<Span>()
@@ -120,4 +141,17 @@ fn tally(picks: [Pick], units_in: pure fn(Option) -> Count) -> Tally {
   }
 
   Tally { units, causes }
+}
+
+// An option brought the item.
+pub proof fn is_brought(item: Item, picks: [Pick]) {
+  require is_ordered_by(item, picks) and not item.causes.is_empty()
+  claim any pick in picks { has_part(pick.option, item.id) }
+}
+
+// Nothing brings a part that the catalog lacks.
+pub proof fn unlisted_is_settled(catalog: Catalog, items: [Item], picks: [Pick], id: Str) {
+  require every pick in picks { can_be_met(pick.option, catalog.parts) }
+  require every item in items { catalog.parts.has(item.id) }
+  claim catalog.parts.has(id) or settles_part(items, picks, id)
 }
