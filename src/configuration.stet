@@ -2,9 +2,9 @@
 import ./catalog { Catalog, can_be_met }
 import ./compatibility { are_compatible, brought_is_allowed, check_compatible }
 import ./decoding { Pick, decode }
-import ./items { Item, is_brought, items_for, settles_part, unlisted_is_settled }
-import ./layout { Bay, houses, uses_added_racks }
-import ./sizing { additions_for, is_powered }
+import ./items { Item, is_brought, is_ordered_by, items_for, settles_part, unlisted_is_settled }
+import ./layout { Bay, houses, wastes_no_rack }
+import ./sizing { additions_for, is_addable, is_powered, wastes_no_supply }
 
 // Only a Configuration can be priced, so every quote keeps these claims.
 pub type Configuration {
@@ -14,9 +14,8 @@ pub type Configuration {
   pub readonly layout: List<Bay>,
 }
   claim are_compatible(@picks)
-  claim is_powered(@items)
-  claim houses(@layout, @items)
-  claim uses_added_racks(@layout)
+  claim is_powered(@items) and wastes_no_supply(@items)
+  claim houses(@layout, @items) and wastes_no_rack(@layout)
 
 pub fn configure(catalog: Catalog, code: Str) -> Configuration {
   claim if succeeds { identical(result.picks, decode(catalog, code)) }
@@ -33,6 +32,17 @@ pub fn configure(catalog: Catalog, code: Str) -> Configuration {
 
   claim if succeeds {
     every item in result.items { catalog.parts.get(item.id) == item.part }
+  }
+
+  // Whatever the options don't bring is a rack or a supply that may be added.
+  claim if succeeds {
+    every item in result.items {
+      if item.source == :added {
+        is_addable(item.id, item.part, result.picks)
+      } else {
+        is_ordered_by(item, result.picks)
+      }
+    }
   }
 
   picks = decode(catalog, code)

@@ -31,13 +31,35 @@ pub spec fn houses(layout: [Bay], items: [Item]) -> Bool {
     }
 }
 
-// Nobody pays for an added rack that holds nothing.
-pub spec fn uses_added_racks(layout: [Bay]) -> Bool {
-  every bay in layout { bay.source != :added or not bay.modules.is_empty() }
+// Each added rack holds a module, and no rack before it has room left for any that it holds. The
+// options' own racks all come before it.
+pub spec fn wastes_no_rack(layout: [Bay]) -> Bool {
+  (every bay in layout { bay.source != :added or not bay.modules.is_empty() })
+    and is_first_fit(layout)
+    and has_added_racks_last(layout)
 }
 
+spec fn is_first_fit(layout: [Bay]) -> Bool {
+  (every bay in layout { bay.count == 1 or has_no_room_for(bay, bay) })
+    and every j in 0..layout.size, i in 0..j { has_no_room_for(layout[i], layout[j]) }
+}
+
+spec fn has_no_room_for(bay: Bay, other: Bay) -> Bool {
+  every fitting in other.modules { bay.free_slots < fitting.slots }
+}
+
+spec fn has_added_racks_last(layout: [Bay]) -> Bool {
+  every j in 0..layout.size, i in 0..j { layout[i].source != :added or layout[j].source == :added }
+}
+
+spec fn lists_added_racks_last(items: [Item]) -> Bool {
+  every j in 0..items.size, i in 0..j { not is_added_rack(items[i]) or items[j].source == :added }
+}
+
+spec fn is_added_rack(item: Item) -> Bool { item.source == :added and item.part.kind == :rack }
+
 pub spec fn has_no_added_rack(items: [Item]) -> Bool {
-  every item in items { item.source != :added or item.part.kind != :rack }
+  every item in items { not is_added_rack(item) }
 }
 
 spec fn racks_in(layout: [Bay], id: Str, slots: Int, source: Source) -> Int {
@@ -82,7 +104,8 @@ spec fn units_if(item: Item, id: Str, slots: Int) -> Int {
 
 // The widest modules go first, each into the first rack with room.
 pub fn arrange(items: [Item]) -> List<Bay> fails NoRoom {
-  claim if succeeds { houses(result, items) }
+  claim if succeeds { houses(result, items) and is_first_fit(result) }
+  claim if succeeds and lists_added_racks_last(items) { has_added_racks_last(result) }
   claim if succeeds and has_no_added_rack(items) {
     every bay in result { bay.source != :added }
   } by {
@@ -101,6 +124,9 @@ pub fn arrange(items: [Item]) -> List<Bay> fails NoRoom {
         and modules_in(layout, id, slots) == modules_among(widest_first[..at], id, slots)
     }
 
+    invariant is_first_fit(layout)
+    invariant if lists_added_racks_last(items) { has_added_racks_last(layout) }
+
     if item.part.slots_taken() > 0 { place(edit layout, item) }
   }
 
@@ -115,7 +141,7 @@ pub data Additions { items: List<Item>, layout: List<Bay> }
 pub fn arrange_with_spares(items: [Item], model: Item) -> Additions {
   proved require has_no_added_rack(items) and model.source == :added and model.part.kind == :rack
   claim if succeeds {
-    houses(result.layout, items + result.items) and uses_added_racks(result.layout)
+    houses(result.layout, items + result.items) and wastes_no_rack(result.layout)
   }
 
   claim if succeeds {
@@ -176,8 +202,16 @@ fn empty_racks(items: [Item]) -> List<Bay> {
       and modules_in(result, id, slots) == 0
   }
 
+  claim every bay in result { bay.modules.is_empty() }
+  claim if lists_added_racks_last(items) { has_added_racks_last(result) }
+
   var layout = List<Bay>()
-  for item in items {
+  for at, item in items {
+    invariant if lists_added_racks_last(items) { has_added_racks_last(layout) }
+    invariant if any bay in layout { bay.source == :added } {
+      any i in 0..at { is_added_rack(items[i]) }
+    }
+
     if item.part.kind != :rack { continue }
     layout.push(Bay {
       rack_id: item.id,
@@ -202,6 +236,9 @@ fn place(edit layout: List<Bay>, item: Item) fails NoRoom {
     }
   }
 
+  claim if is_first_fit(old layout) { is_first_fit(layout) }
+  claim if has_added_racks_last(old layout) { has_added_racks_last(layout) }
+
   width = item.part.slots
   var left: Count = item.quantity
   while left > 0 {
@@ -211,6 +248,9 @@ fn place(edit layout: List<Bay>, item: Item) fails NoRoom {
           == modules_in(old layout, id, slots)
             + if item.id == id and width == slots { item.quantity - left } else { 0 }
     }
+
+    invariant if is_first_fit(old layout) { is_first_fit(layout) }
+    invariant if has_added_racks_last(old layout) { has_added_racks_last(layout) }
 
     at = layout.find_where(bay => bay.free_slots >= width) else fail NoRoom { item }
     per_rack = min(layout[at].free_slots / width, left)
@@ -233,6 +273,12 @@ fn fit(edit layout: List<Bay>, at: Size, racks: Quantity, fitting: Fitting) {
       == modules_in(old layout, id, slots)
         + if fitting.id == id and fitting.slots == slots { racks * fitting.count } else { 0 }
   }
+
+  spec is_first_with_room = every i in 0..at { (old layout)[i].free_slots < fitting.slots }
+  spec fills_each =
+    racks == 1 or (old layout)[at].free_slots - fitting.slots * fitting.count < fitting.slots
+  claim if is_first_fit(old layout) and is_first_with_room and fills_each { is_first_fit(layout) }
+  claim if has_added_racks_last(old layout) { has_added_racks_last(layout) }
 
   bay = copy layout[at]
   layout[at] = Bay {

@@ -5,7 +5,7 @@ import ./decoding { Pick }
 import ./items { Item, causes_where }
 import ./layout {
   Additions, NoRoom, arrange, arrange_with_spares, has_no_added_rack, houses, houses_either_way,
-  uses_added_racks,
+  wastes_no_rack,
 }
 import ./refusal { Reason, Refusal, Span, in_order }
 
@@ -19,13 +19,32 @@ spec fn power_lacking(items: [Item]) -> Int {
   })
 }
 
-// Each is a part as the catalog lists it, is marked as added, and isn't ruled out by an option.
+// It's a rack or a supply that the catalog offers for adding, and no option rules it out.
+pub spec fn is_addable(id: Str, part: Part, picks: [Pick]) -> Bool {
+  part.kind is :rack | :supply
+    and part.added_as_needed
+    and every pick in picks { not pick.option.rules_out.has(id) }
+}
+
 pub spec fn are_fair_additions(added: [Item], catalog: Catalog, picks: [Pick]) -> Bool {
   every item in added {
     catalog.parts.get(item.id) == item.part
       and item.source == :added
-      and every pick in picks { not pick.option.rules_out.has(item.id) }
+      and is_addable(item.id, item.part, picks)
   }
+}
+
+// Without any one of the added supplies, power would be lacking.
+pub spec fn wastes_no_supply(items: [Item]) -> Bool {
+  every item in items {
+    if item.source == :added and item.part.kind == :supply {
+      power_lacking(items) + item.part.watts.units > 0
+    }
+  }
+}
+
+spec fn are_ordered(items: [Item]) -> Bool {
+  every item in items { item.source != :added }
 }
 
 spec fn are_racks(items: [Item]) -> Bool {
@@ -35,17 +54,18 @@ spec fn are_racks(items: [Item]) -> Bool {
 // Returns the cheapest supplies of one model and racks of one model with which the items work. The
 // two are chosen together, since a cheap supply may take so many slots that it costs a rack.
 pub fn additions_for(catalog: Catalog, picks: [Pick], items: [Item]) -> Additions {
-  proved require has_no_added_rack(items)
+  proved require are_ordered(items)
   claim if succeeds {
     is_powered(items + result.items) and are_fair_additions(result.items, catalog, picks)
   }
 
   claim if succeeds {
-    houses(result.layout, items + result.items) and uses_added_racks(result.layout)
+    houses(result.layout, items + result.items) and wastes_no_rack(result.layout)
   }
 
   // Nobody pays for a supply when those that the options bring are enough.
   claim if succeeds and is_powered(items) { are_racks(result.items) }
+  claim if succeeds { wastes_no_supply(items + result.items) }
 
   var cheapest: Additions? = none, homeless: Item? = none
   for supplies in supply_choices(catalog, picks, items) {
@@ -53,8 +73,10 @@ pub fn additions_for(catalog: Catalog, picks: [Pick], items: [Item]) -> Addition
       is_powered(items + best.items)
         and are_fair_additions(best.items, catalog, picks)
         and houses(best.layout, items + best.items)
-        and uses_added_racks(best.layout)
+        and wastes_no_rack(best.layout)
     }
+
+    invariant if cheapest is some(best) { wastes_no_supply(items + best.items) }
 
     racks = cheapest_racks(catalog, picks, items + supplies) catch NoRoom(no_room) {
       homeless = no_room.item
@@ -62,6 +84,7 @@ pub fn additions_for(catalog: Catalog, picks: [Pick], items: [Item]) -> Addition
     }
 
     proof houses_either_way(racks.layout, items, supplies, racks.items)
+    proof racks_leave_power_alone(items, racks.items, supplies)
     added = Additions { items: racks.items + supplies, layout: racks.layout }
     if is_cheaper(added, cheapest) { cheapest = added }
   }
@@ -82,6 +105,11 @@ pub fn additions_for(catalog: Catalog, picks: [Pick], items: [Item]) -> Addition
 
 // Each choice is enough of one model. If no power is lacking, the only choice is to add nothing.
 fn supply_choices(catalog: Catalog, picks: [Pick], items: [Item]) -> List<List<Item>> {
+  proved require are_ordered(items)
+  claim if succeeds {
+    every choice in result { wastes_no_supply(items + choice) }
+  }
+
   claim if succeeds {
     every choice in result {
       is_powered(items + choice)
@@ -133,7 +161,7 @@ fn cheapest_racks(catalog: Catalog, picks: [Pick], items: [Item]) -> Additions {
   }
 
   claim if succeeds {
-    houses(result.layout, items + result.items) and uses_added_racks(result.layout)
+    houses(result.layout, items + result.items) and wastes_no_rack(result.layout)
   }
 
   layout = arrange(items) catch no_room { return add_racks(catalog, picks, items, no_room.item) }
@@ -148,7 +176,7 @@ fn add_racks(catalog: Catalog, picks: [Pick], items: [Item], homeless: Item) -> 
   }
 
   claim if succeeds {
-    houses(result.layout, items + result.items) and uses_added_racks(result.layout)
+    houses(result.layout, items + result.items) and wastes_no_rack(result.layout)
   }
 
   causes = in_order(
@@ -201,4 +229,10 @@ fn last_to_draw_power(catalog: Catalog, picks: [Pick]) -> Span {
 // A shortage is blamed on the last option that has a share in it.
 fn rightmost(picks: [Pick], has_share: pure fn(Option) -> Bool) -> Span {
   picks.last_where(pick => has_share(pick.option))?.span else panic("some option is short")
+}
+
+proof fn racks_leave_power_alone(items: [Item], racks: [Item], supplies: [Item]) {
+  require are_racks(racks)
+  claim power_lacking(items + (racks + supplies)) == power_lacking(items + supplies)
+  claim if wastes_no_supply(items + supplies) { wastes_no_supply(items + (racks + supplies)) }
 }
