@@ -4,7 +4,7 @@ import ./compatibility { are_compatible, brought_is_allowed, check_compatible }
 import ./decoding { Pick, decode }
 import ./items { Item, is_brought, is_ordered_by, items_for, settles_part, unlisted_is_settled }
 import ./layout { Bay, houses, wastes_no_rack }
-import ./sizing { additions_for, is_addable, is_powered, wastes_no_supply }
+import ./sizing { additions_for, is_addable, is_added_for, is_powered, wastes_no_supply }
 
 // Only a Configuration can be priced, so every quote keeps these claims.
 pub type Configuration {
@@ -16,6 +16,7 @@ pub type Configuration {
   claim are_compatible(@picks)
   claim is_powered(@items) and wastes_no_supply(@items)
   claim houses(@layout, @items) and wastes_no_rack(@layout)
+  claim every item in @items { not item.causes.is_empty() }
 
 pub fn configure(catalog: Catalog, code: Str) -> Configuration {
   claim if succeeds { identical(result.picks, decode(catalog, code)) }
@@ -34,11 +35,13 @@ pub fn configure(catalog: Catalog, code: Str) -> Configuration {
     every item in result.items { catalog.parts.get(item.id) == item.part }
   }
 
-  // Whatever the options don't bring is a rack or a supply that may be added.
+  // Whatever the options don't bring is a rack or a supply that may be added. Either way, an item
+  // names the characters that caused it.
   claim if succeeds {
     every item in result.items {
       if item.source == :added {
         is_addable(item.id, item.part, result.picks)
+          and is_added_for(item, result.items, catalog, result.picks)
       } else {
         is_ordered_by(item, result.picks)
       }

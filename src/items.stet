@@ -39,8 +39,15 @@ spec fn spans_of(picks: [Pick], matters: fn(Option) -> Bool) -> [Span] {
   picks.filter(pick => matters(pick.option)).map(pick => pick.span)
 }
 
+// These characters brought an item whose part passes the test.
+pub spec fn is_cause_of(span: Span, items: [Item], matters: fn(Part) -> Bool) -> Bool {
+  any item in items { matters(item.part) and item.causes.has(span) }
+}
+
 // The characters that brought the items whose part passes the test, from left to right.
-pub fn causes_where(items: [Item], matters: fn(Part) -> Bool) -> List<Span> {
+pub fn causes_where(items: [Item], matters: pure fn(Part) -> Bool) -> List<Span> {
+  claim every span: Span { result.has(span) == is_cause_of(span, items, matters) }
+
   in_order(items.flat_map(item => if matters(item.part) { item.causes } else { [] }))
 }
 

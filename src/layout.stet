@@ -105,6 +105,10 @@ spec fn units_if(item: Item, id: Str, slots: Int) -> Int {
 // The widest modules go first, each into the first rack with room.
 pub fn arrange(items: [Item]) -> List<Bay> fails NoRoom {
   claim if succeeds { houses(result, items) and is_first_fit(result) }
+  claim if fails no_room {
+    items.has(no_room.item) and no_room.item.part.slots_taken() > 0
+  }
+
   claim if succeeds and lists_added_racks_last(items) { has_added_racks_last(result) }
   claim if succeeds and has_no_added_rack(items) {
     every bay in result { bay.source != :added }
@@ -228,6 +232,7 @@ fn empty_racks(items: [Item]) -> List<Bay> {
 
 fn place(edit layout: List<Bay>, item: Item) fails NoRoom {
   require item.part.slots > 0
+  claim if fails no_room { no_room.item == item }
   claim if succeeds {
     every id: Text, slots: Int, source: Source {
       racks_in(layout, id, slots, source) == racks_in(old layout, id, slots, source)

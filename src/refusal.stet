@@ -12,6 +12,8 @@ pub Span is Shown {
 
 // Sorts the spans from left to right, and drops repeats.
 pub fn in_order(spans: [Span]) -> List<Span> {
+  claim every span: Span { result.has(span) == spans.has(span) }
+
   var sorted = spans.sorted_by(span => span.start)
   sorted.dedup()
   sorted

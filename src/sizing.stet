@@ -2,7 +2,7 @@
 import ./amounts { Fine, Money, add, times }
 import ./catalog { Catalog, Option, Part, PartKind }
 import ./decoding { Pick }
-import ./items { Item, causes_where }
+import ./items { Item, causes_where, is_cause_of }
 import ./layout {
   Additions, NoRoom, arrange, arrange_with_spares, has_no_added_rack, houses, houses_either_way,
   wastes_no_rack,
@@ -43,8 +43,42 @@ pub spec fn wastes_no_supply(items: [Item]) -> Bool {
   }
 }
 
+// An added rack or supply names just the characters of the items that use one, and those of the
+// options that rule out another of its kind.
+pub spec fn is_added_for(added: Item, items: [Item], catalog: Catalog, picks: [Pick]) -> Bool {
+  every span: Span {
+    added.causes.has(span)
+      == (is_cause_of(span, items, part => uses_one(part, added.part.kind))
+        or is_restriction(span, added.part.kind, catalog, picks))
+  }
+}
+
+spec fn uses_one(part: Part, kind: PartKind) -> Bool {
+  part.kind != kind and if kind == :rack { part.slots > 0 } else { part.watts > 0 }
+}
+
+spec fn is_restriction(span: Span, kind: PartKind, catalog: Catalog, picks: [Pick]) -> Bool {
+  any pick in picks {
+    pick.span == span and any id in pick.option.rules_out { catalog.parts.get(id)?.kind == kind }
+  }
+}
+
+spec fn are_added_for(added: [Item], items: [Item], catalog: Catalog, picks: [Pick]) -> Bool {
+  every item in added {
+    is_added_for(item, items, catalog, picks) and not item.causes.is_empty()
+  }
+}
+
+spec fn have_causes(items: [Item]) -> Bool {
+  every item in items { not item.causes.is_empty() }
+}
+
 spec fn are_ordered(items: [Item]) -> Bool {
   every item in items { item.source != :added }
+}
+
+spec fn are_supplies(items: [Item]) -> Bool {
+  every item in items { item.part.kind == :supply }
 }
 
 spec fn are_racks(items: [Item]) -> Bool {
@@ -54,7 +88,7 @@ spec fn are_racks(items: [Item]) -> Bool {
 // Returns the cheapest supplies of one model and racks of one model with which the items work. The
 // two are chosen together, since a cheap supply may take so many slots that it costs a rack.
 pub fn additions_for(catalog: Catalog, picks: [Pick], items: [Item]) -> Additions {
-  proved require are_ordered(items)
+  proved require are_ordered(items) and have_causes(items)
   claim if succeeds {
     is_powered(items + result.items) and are_fair_additions(result.items, catalog, picks)
   }
@@ -66,6 +100,9 @@ pub fn additions_for(catalog: Catalog, picks: [Pick], items: [Item]) -> Addition
   // Nobody pays for a supply when those that the options bring are enough.
   claim if succeeds and is_powered(items) { are_racks(result.items) }
   claim if succeeds { wastes_no_supply(items + result.items) }
+  claim if succeeds {
+    are_added_for(result.items, items + result.items, catalog, picks)
+  }
 
   var cheapest: Additions? = none, homeless: Item? = none
   for supplies in supply_choices(catalog, picks, items) {
@@ -77,6 +114,9 @@ pub fn additions_for(catalog: Catalog, picks: [Pick], items: [Item]) -> Addition
     }
 
     invariant if cheapest is some(best) { wastes_no_supply(items + best.items) }
+    invariant if cheapest is some(best) {
+      are_added_for(best.items, items + best.items, catalog, picks)
+    }
 
     racks = cheapest_racks(catalog, picks, items + supplies) catch NoRoom(no_room) {
       homeless = no_room.item
@@ -85,6 +125,7 @@ pub fn additions_for(catalog: Catalog, picks: [Pick], items: [Item]) -> Addition
 
     proof houses_either_way(racks.layout, items, supplies, racks.items)
     proof racks_leave_power_alone(items, racks.items, supplies)
+    proof additions_bring_no_causes(catalog, picks, items, racks.items, supplies)
     added = Additions { items: racks.items + supplies, layout: racks.layout }
     if is_cheaper(added, cheapest) { cheapest = added }
   }
@@ -103,19 +144,19 @@ pub fn additions_for(catalog: Catalog, picks: [Pick], items: [Item]) -> Addition
   }
 }
 
+spec fn is_fair_choice(supplies: [Item], items: [Item], catalog: Catalog, picks: [Pick]) -> Bool {
+  are_supplies(supplies)
+    and is_powered(items + supplies)
+    and wastes_no_supply(items + supplies)
+    and are_fair_additions(supplies, catalog, picks)
+    and are_added_for(supplies, items, catalog, picks)
+}
+
 // Each choice is enough of one model. If no power is lacking, the only choice is to add nothing.
 fn supply_choices(catalog: Catalog, picks: [Pick], items: [Item]) -> List<List<Item>> {
-  proved require are_ordered(items)
+  proved require are_ordered(items) and have_causes(items)
   claim if succeeds {
-    every choice in result { wastes_no_supply(items + choice) }
-  }
-
-  claim if succeeds {
-    every choice in result {
-      is_powered(items + choice)
-        and are_fair_additions(choice, catalog, picks)
-        and has_no_added_rack(choice)
-    }
+    every choice in result { is_fair_choice(choice, items, catalog, picks) }
   }
 
   claim if succeeds and is_powered(items) {
@@ -127,11 +168,24 @@ fn supply_choices(catalog: Catalog, picks: [Pick], items: [Item]) -> List<List<I
 
   consumers = causes_where(items, part => part.watts_drawn() > 0)
   causes = in_order(consumers + restrictions_on(:supply, catalog, picks))
+  prove any item in items { uses_one(item.part, :supply) }
+  prove not causes.is_empty() by {
+    if items.first_where(item => uses_one(item.part, :supply)) is some(user) {
+      prove causes.has(user.causes[0])
+    }
+  }
+
   var choices = List<List<Item>>()
   for id, part in catalog.parts {
+    invariant every choice in choices { is_fair_choice(choice, items, catalog, picks) }
+
     if part.kind != :supply or not may_add(id, part, picks) { continue }
     quantity = lacking.units.ceil_div(part.watts.units)
-    choices.push([Item { id, part, quantity, source: :added, causes }])
+    choice: List<Item> = [Item { id, part, quantity, source: :added, causes: copy causes }]
+    prove power_lacking(items + choice) == lacking.units - part.watts.units * quantity
+    prove are_added_for(choice, items, catalog, picks)
+    prove is_fair_choice(choice, items, catalog, picks)
+    choices.push(choice)
   }
 
   if choices.is_empty() {
@@ -155,7 +209,8 @@ fn watts_lacking(items: [Item]) -> Fine {
 
 // Adds nothing if the items' own racks have room.
 fn cheapest_racks(catalog: Catalog, picks: [Pick], items: [Item]) -> Additions {
-  proved require has_no_added_rack(items)
+  proved require has_no_added_rack(items) and have_causes(items)
+  claim if succeeds { are_added_for(result.items, items, catalog, picks) }
   claim if succeeds {
     are_racks(result.items) and are_fair_additions(result.items, catalog, picks)
   }
@@ -170,7 +225,9 @@ fn cheapest_racks(catalog: Catalog, picks: [Pick], items: [Item]) -> Additions {
 
 // `homeless` is the widest part for which the items' own racks have no room.
 fn add_racks(catalog: Catalog, picks: [Pick], items: [Item], homeless: Item) -> Additions {
-  proved require has_no_added_rack(items)
+  proved require items.has(homeless) and uses_one(homeless.part, :rack)
+  proved require has_no_added_rack(items) and have_causes(items)
+  claim if succeeds { are_added_for(result.items, items, catalog, picks) }
   claim if succeeds {
     are_racks(result.items) and are_fair_additions(result.items, catalog, picks)
   }
@@ -200,6 +257,10 @@ fn may_add(id: Str, part: Part, picks: [Pick]) -> Bool {
 
 // The options that narrow the choice among parts of this kind, as a voltage does for supplies.
 fn restrictions_on(kind: PartKind, catalog: Catalog, picks: [Pick]) -> List<Span> {
+  claim every span: Span {
+    result.has(span) == is_restriction(span, kind, catalog, picks)
+  }
+
   picks
     .filter(pick => pick.option.rules_out.any(id => catalog.parts.get(id)?.kind == kind))
     .map(pick => pick.span)
@@ -235,4 +296,17 @@ proof fn racks_leave_power_alone(items: [Item], racks: [Item], supplies: [Item])
   require are_racks(racks)
   claim power_lacking(items + (racks + supplies)) == power_lacking(items + supplies)
   claim if wastes_no_supply(items + supplies) { wastes_no_supply(items + (racks + supplies)) }
+}
+
+// Racks take no slots, and neither racks nor supplies draw power.
+proof fn additions_bring_no_causes(
+  catalog: Catalog,
+  picks: [Pick],
+  items: [Item],
+  racks: [Item],
+  supplies: [Item],
+) {
+  require are_racks(racks) and are_added_for(racks, items + supplies, catalog, picks)
+  require are_supplies(supplies) and are_added_for(supplies, items, catalog, picks)
+  claim are_added_for(racks + supplies, items + (racks + supplies), catalog, picks)
 }
