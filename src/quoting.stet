@@ -3,8 +3,9 @@ import ./amounts { Price, PricePerKg, add }
 import ./catalog { Catalog, Discount }
 import ./configuration { Configuration, configure }
 import ./lines {
-  Line, cents_after, cents_in, charge_cents, charge_lines, copper_cents, copper_lines,
-  discount_lines, hardware_cents, hardware_lines, total,
+  Line, cents_after, cents_in, charge_cents, charge_lines, charges_no_included_part, copper_cents,
+  copper_lines, discount_lines, hardware_cents, hardware_lines, lists_charges, lists_copper,
+  lists_discounts, lists_hardware, total,
 }
 import ./refusal { Span }
 
@@ -32,6 +33,12 @@ pub fn quote(catalog: Catalog, code: Str, terms: Terms) -> Quote {
     result.discounted_price.units == cents_after(terms.discounts, result.list_price.units)
       and result.discounted_price <= result.list_price
   }
+
+  claim if succeeds {
+    has_right_lines(result, catalog, code, terms) and result.currency == catalog.currency
+  }
+
+  claim if succeeds { charges_no_included_part(result.hardware) }
 
   // The surcharge is paid in full, whatever the discounts are.
   claim if succeeds {
@@ -67,6 +74,15 @@ spec fn has_right_list_price(quote: Quote) -> Bool {
   hardware = hardware_cents(quote.configuration.picks, quote.configuration.items)
   quote.hardware_price.units == hardware
     and quote.list_price.units == hardware + charge_cents(quote.configuration.picks, hardware)
+}
+
+spec fn has_right_lines(quote: Quote, catalog: Catalog, code: Str, terms: Terms) -> Bool {
+  picks = quote.configuration.picks
+  items = quote.configuration.items
+  lists_hardware(quote.hardware, picks, items)
+    and lists_charges(quote.charges, picks, quote.hardware_price.units)
+    and lists_discounts(quote.discounts, terms.discounts, quote.list_price.units, code.size)
+    and lists_copper(quote.surcharges, items, catalog.copper_base_per_kg, terms.copper_per_kg)
 }
 
 spec fn adds_up(quote: Quote) -> Bool {
