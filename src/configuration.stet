@@ -1,7 +1,7 @@
 // Turns an order code into a controller that can be built.
-import ./catalog { Catalog, can_be_met }
+import ./catalog { Catalog }
 import ./compatibility { are_compatible, brought_is_allowed, check_compatible }
-import ./decoding { Pick, decode }
+import ./decoding { Pick, decode, is_reading_of, is_well_formed }
 import ./items { Item, is_brought, is_ordered_by, items_for, settles_part, unlisted_is_settled }
 import ./layout { Bay, houses, wastes_no_rack }
 import ./sizing { additions_for, is_addable, is_added_for, is_powered, wastes_no_supply }
@@ -19,7 +19,13 @@ pub type Configuration {
   claim every item in @items { not item.causes.is_empty() }
 
 pub fn configure(catalog: Catalog, code: Str) -> Configuration {
-  claim if succeeds { identical(result.picks, decode(catalog, code)) }
+  claim if succeeds {
+    identical(result.picks, decode(catalog, code)) and result.code == code
+  }
+
+  claim if succeeds {
+    is_well_formed(code, catalog.groups) and is_reading_of(result.picks, code, catalog.groups)
+  }
 
   // This covers every id, so a required part can't be dropped for being missing from the catalog.
   claim if succeeds {
@@ -51,7 +57,6 @@ pub fn configure(catalog: Catalog, code: Str) -> Configuration {
   picks = decode(catalog, code)
   check_compatible(picks)
   ordered = items_for(catalog, picks)
-  prove every pick in picks { can_be_met(pick.option, catalog.parts) }
   prove every id: Text { settles_part(ordered, picks, id) } by {
     unlisted_is_settled(catalog, ordered, picks, id)
   }
