@@ -24,9 +24,33 @@ spec fn tolerates(pick: Pick, other: Pick) -> Bool {
     and (pick.option.charge_percent is none or pick.group != other.group or pick.code != other.code)
 }
 
-// A refusal points at the leftmost option whose own rule is broken.
+// The refusal points at the leftmost option whose own rule is broken, and names that rule.
+pub spec fn is_first_objection(refusal: Refusal, picks: [Pick]) -> Bool {
+  any i in 0..picks.size {
+    is_objection_of(refusal, picks, i) and every earlier in 0..i { is_content(picks, earlier) }
+  }
+}
+
+spec fn is_objection_of(refusal: Refusal, picks: [Pick], i: Int) -> Bool {
+  pick = picks.get(i) else return false
+  refusal.at == pick.span and match refusal.reason {
+    :incompatible(name, other_name, other_at) => name == pick.option.name
+      and any j, other in picks {
+        i != j
+          and not tolerates(pick, other)
+          and other.option.name == other_name
+          and other.span == other_at
+      }
+    :needs_option(name, group, codes) => name == pick.option.name
+      and pick.option.only_with.get(group) == codes
+      and every other in picks { other.group != group or not codes.has(other.code) }
+    else => false
+  }
+}
+
 pub fn check_compatible(picks: [Pick]) fails Refusal {
   claim succeeds == are_compatible(picks)
+  claim if fails refusal { is_first_objection(refusal, picks) }
 
   for i in 0..picks.size { check_pick(picks, i) }
 }
@@ -34,6 +58,7 @@ pub fn check_compatible(picks: [Pick]) fails Refusal {
 fn check_pick(picks: [Pick], i: Size) fails Refusal {
   require i < picks.size
   claim succeeds == is_content(picks, i)
+  claim if fails refusal { is_objection_of(refusal, picks, i) }
 
   pick = picks[i]
   for j, other in picks {

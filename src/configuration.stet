@@ -1,9 +1,10 @@
 // Turns an order code into a controller that can be built.
 import ./catalog { Catalog }
-import ./compatibility { are_compatible, brought_is_allowed, check_compatible }
-import ./decoding { Pick, decode, is_reading_of, is_well_formed }
+import ./compatibility { are_compatible, brought_is_allowed, check_compatible, is_first_objection }
+import ./decoding { Pick, decode, is_first_fault, is_reading_of, is_well_formed }
 import ./items { Item, is_brought, is_ordered_by, items_for, settles_part, unlisted_is_settled }
 import ./layout { Bay, houses, wastes_no_rack }
+import ./refusal { Refusal }
 import ./sizing { additions_for, is_addable, is_added_for, is_powered, wastes_no_supply }
 
 // Only a Configuration can be priced, so every quote keeps these claims.
@@ -25,6 +26,15 @@ pub fn configure(catalog: Catalog, code: Str) -> Configuration {
 
   claim if succeeds {
     is_well_formed(code, catalog.groups) and is_reading_of(result.picks, code, catalog.groups)
+  }
+
+  // An unknown option is reported before an incompatible one.
+  claim if not is_well_formed(code, catalog.groups) {
+    fails Refusal(refusal) and is_first_fault(refusal, code, catalog.groups)
+  }
+
+  claim if decode(catalog, code) returns picks and not are_compatible(picks) {
+    fails Refusal(refusal) and is_first_objection(refusal, picks)
   }
 
   // This covers every id, so a required part can't be dropped for being missing from the catalog.

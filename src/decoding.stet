@@ -70,8 +70,49 @@ pub spec fn is_reading_of(picks: [Pick], code: Str, groups: [Group]) -> Bool {
   reads_groups(picks, code, groups, groups.size)
 }
 
+// The code is right up to where the refusal starts, and is wrong there for the reason given.
+pub spec fn is_first_fault(refusal: Refusal, code: Str, groups: [Group]) -> Bool {
+  if refusal.reason is :left_over {
+    return spells_groups(code, groups, groups.size)
+      and refusal.at.start == group_start(groups, groups.size) < refusal.at.end <= code.size
+  }
+
+  any g in 0..groups.size {
+    spells_groups(code, groups, g) and is_fault_in(refusal, code, groups[g], group_start(groups, g))
+  }
+}
+
+spec fn is_fault_in(refusal: Refusal, code: Str, group: Group, start: Int) -> Bool {
+  is_prefix_fault(refusal, code, group, start) or any n in 0..group.repeat {
+    spells(code, group, start, n)
+      and is_option_fault(refusal, code, group, option_start(group, start, n))
+  }
+}
+
+spec fn is_prefix_fault(refusal: Refusal, code: Str, group: Group, start: Int) -> Bool {
+  prefix = group.prefix.bytes
+  matched = refusal.at.start - start
+  refusal.reason is :missing_prefix(expected)
+    and expected == group.prefix
+    and 0 <= matched < prefix.size
+    and appears_at(code.bytes, prefix[..matched], start)
+    and code.get(refusal.at.start) != prefix[matched]
+    and refusal.at.end == refusal.at.start + 1
+}
+
+spec fn is_option_fault(refusal: Refusal, code: Str, group: Group, start: Int) -> Bool {
+  refusal.at.start == start and not has_option_at(group, code, start) and match refusal.reason {
+    :missing_option(name) =>
+      name == group.name and start == code.size and refusal.at.end == start + 1
+    :unknown_option(name, _) =>
+      name == group.name and refusal.at.end <= min(start + group.width(), code.size)
+    else => false
+  }
+}
+
 pub fn decode(catalog: Catalog, code: Str) -> List<Pick> fails Refusal {
   claim succeeds == is_well_formed(code, catalog.groups)
+  claim if fails refusal { is_first_fault(refusal, code, catalog.groups) }
   claim if succeeds { is_reading_of(result, code, catalog.groups) }
   claim if succeeds {
     every pick in result { can_be_met(pick.option, catalog.parts) }
@@ -99,6 +140,7 @@ pub fn decode(catalog: Catalog, code: Str) -> List<Pick> fails Refusal {
 fn read_group(group: Group, code: Str, start: Size) -> List<Pick> fails Refusal {
   proved require has_one_width(group) and start <= code.size
   claim succeeds == spells(code, group, start, group.repeat)
+  claim if fails refusal { is_fault_in(refusal, code, group, start) }
   claim if succeeds {
     result.size == group.repeat and every n, pick in result {
       is_read_from(pick, group, code, option_start(group, start, n))
@@ -126,6 +168,7 @@ fn read_prefix(group: Group, code: Str, start: Size) -> Size fails Refusal {
   proved require start <= code.size
   claim succeeds == appears_at(code.bytes, group.prefix.bytes, start)
   claim if succeeds { result == start + group.prefix.size }
+  claim if fails refusal { is_prefix_fault(refusal, code, group, start) }
 
   for offset, expected in group.prefix.bytes {
     at = start + offset
@@ -138,7 +181,8 @@ fn read_prefix(group: Group, code: Str, start: Size) -> Size fails Refusal {
 }
 
 fn read_option(group: Group, code: Str, start: Size) -> Pick fails Refusal {
-  proved require has_one_width(group)
+  proved require has_one_width(group) and start <= code.size
+  claim if fails refusal { is_option_fault(refusal, code, group, start) }
   claim succeeds == has_option_at(group, code, start)
   claim if succeeds { is_read_from(result, group, code, start) }
 

@@ -1,5 +1,5 @@
 // The library's way in: `quote` prices an order code.
-import ./amounts { Price, PricePerKg, add }
+import ./amounts { Price, PricePerKg, TooLarge, add }
 import ./catalog { Catalog, Discount }
 import ./configuration { Configuration, configure }
 import ./lines {
@@ -7,7 +7,7 @@ import ./lines {
   copper_lines, discount_lines, hardware_cents, hardware_lines, lists_charges, lists_copper,
   lists_discounts, lists_hardware, total,
 }
-import ./refusal { Span }
+import ./refusal { Refusal, Span }
 
 // What a price depends on besides the catalog and the code.
 pub data Terms { discounts: List<Discount> = [], copper_per_kg: PricePerKg }
@@ -28,6 +28,11 @@ pub data Quote {
 
 pub fn quote(catalog: Catalog, code: Str, terms: Terms) -> Quote {
   claim if succeeds { identical(result.configuration, configure(catalog, code)) }
+  claim if configure(catalog, code) fails Refusal(refusal) {
+    fails Refusal(same) and same == refusal
+  }
+
+  claim if configure(catalog, code) succeeds { succeeds or fails TooLarge(_) }
   claim if succeeds { has_right_list_price(result) and adds_up(result) }
   claim if succeeds {
     result.discounted_price.units == cents_after(terms.discounts, result.list_price.units)
