@@ -5,7 +5,10 @@ import ./decoding { Pick, decode, is_first_fault, is_reading_of, is_well_formed 
 import ./items { Item, is_brought, is_ordered_by, items_for, settles_part, unlisted_is_settled }
 import ./layout { Bay, houses, wastes_no_rack }
 import ./refusal { Refusal }
-import ./sizing { additions_for, is_addable, is_added_for, is_powered, wastes_no_supply }
+import ./sizing {
+  additions_for, can_be_completed, is_addable, is_added_for, is_powered, is_shortage,
+  wastes_no_supply,
+}
 
 // Only a Configuration can be priced, so every quote keeps these claims.
 pub type Configuration {
@@ -35,6 +38,14 @@ pub fn configure(catalog: Catalog, code: Str) -> Configuration {
 
   claim if decode(catalog, code) returns picks and not are_compatible(picks) {
     fails Refusal(refusal) and is_first_objection(refusal, picks)
+  }
+
+  // Any other code is refused only for a shortage that the catalog can't make up.
+  claim if decode(catalog, code) returns picks
+      and are_compatible(picks)
+      and fails Refusal(refusal) {
+    ordered = items_for(catalog, picks)
+    is_shortage(refusal, ordered, catalog, picks) and not can_be_completed(ordered, catalog, picks)
   }
 
   // This covers every id, so a required part can't be dropped for being missing from the catalog.

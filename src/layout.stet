@@ -102,6 +102,22 @@ spec fn units_if(item: Item, id: Str, slots: Int) -> Int {
   if item.id == id and item.part.slots == slots { item.quantity } else { 0 }
 }
 
+spec fn racks_with_room(layout: [Bay], width: Int) -> Int {
+  layout.sum(bay => if bay.free_slots >= width { bay.count } else { 0 })
+}
+
+spec fn racks_as_wide(items: [Item], width: Int) -> Int {
+  items.sum(item => if item.part.kind == :rack and item.part.slots >= width {
+    item.quantity
+  } else {
+    0
+  })
+}
+
+spec fn module_count(items: [Item]) -> Int {
+  items.sum(item => if item.part.kind != :rack and item.part.slots > 0 { item.quantity } else { 0 })
+}
+
 // The widest modules go first, each into the first rack with room.
 pub fn arrange(items: [Item]) -> List<Bay> fails NoRoom {
   claim if succeeds { houses(result, items) and is_first_fit(result) }
@@ -120,6 +136,11 @@ pub fn arrange(items: [Item]) -> List<Bay> fails NoRoom {
     }
   }
 
+  // A part is never refused if there's a rack as wide as it for every module.
+  claim if fails no_room {
+    racks_as_wide(items, no_room.item.part.slots) < module_count(items)
+  }
+
   var layout = empty_racks(items)
   widest_first = items.sorted_by(item => -item.part.slots)
   for at, item in widest_first {
@@ -128,9 +149,15 @@ pub fn arrange(items: [Item]) -> List<Bay> fails NoRoom {
         and modules_in(layout, id, slots) == modules_among(widest_first[..at], id, slots)
     }
 
+    invariant every width: Int {
+      racks_with_room(layout, width)
+        >= racks_as_wide(items, width) - module_count(widest_first[..at])
+    }
+
     invariant is_first_fit(layout)
     invariant if lists_added_racks_last(items) { has_added_racks_last(layout) }
 
+    prove module_count(widest_first[..at + 1]) <= module_count(items)
     if item.part.slots_taken() > 0 { place(edit layout, item) }
   }
 
@@ -152,12 +179,21 @@ pub fn arrange_with_spares(items: [Item], model: Item) -> Additions {
     every item in result.items { item == Item { ..model, quantity: item.quantity } }
   }
 
+  claim if fails NoRoom(no_room) {
+    items.has(no_room.item) and no_room.item.part.slots_taken() > model.part.slots
+  }
+
   var modules: Count = 0
   for item in items {
     if item.part.slots_taken() > 0 { modules = add_counts(modules, item.quantity) }
   }
 
   with_spares = items + like(model, modules)
+  prove module_count(with_spares) == modules
+  prove every width: Int {
+    width > model.part.slots or racks_as_wide(with_spares, width) >= modules
+  }
+
   offered = arrange(with_spares)
   prove every bay in offered {
     bay.source != :added or (bay.rack_id == model.id and bay.slots == model.part.slots)
@@ -206,6 +242,10 @@ fn empty_racks(items: [Item]) -> List<Bay> {
       and modules_in(result, id, slots) == 0
   }
 
+  claim every width: Int {
+    racks_with_room(result, width) == racks_as_wide(items, width)
+  }
+
   claim every bay in result { bay.modules.is_empty() }
   claim if lists_added_racks_last(items) { has_added_racks_last(result) }
 
@@ -232,7 +272,14 @@ fn empty_racks(items: [Item]) -> List<Bay> {
 
 fn place(edit layout: List<Bay>, item: Item) fails NoRoom {
   require item.part.slots > 0
-  claim if fails no_room { no_room.item == item }
+  claim if fails no_room {
+    no_room.item == item and racks_with_room(old layout, item.part.slots) < item.quantity
+  }
+
+  claim every slots: Int {
+    racks_with_room(layout, slots) >= racks_with_room(old layout, slots) - item.quantity
+  }
+
   claim if succeeds {
     every id: Text, slots: Int, source: Source {
       racks_in(layout, id, slots, source) == racks_in(old layout, id, slots, source)
@@ -252,6 +299,10 @@ fn place(edit layout: List<Bay>, item: Item) fails NoRoom {
         and modules_in(layout, id, slots)
           == modules_in(old layout, id, slots)
             + if item.id == id and width == slots { item.quantity - left } else { 0 }
+    }
+
+    invariant every slots: Int {
+      racks_with_room(layout, slots) >= racks_with_room(old layout, slots) - (item.quantity - left)
     }
 
     invariant if is_first_fit(old layout) { is_first_fit(layout) }
@@ -277,6 +328,10 @@ fn fit(edit layout: List<Bay>, at: Size, racks: Quantity, fitting: Fitting) {
     modules_in(layout, id, slots)
       == modules_in(old layout, id, slots)
         + if fitting.id == id and fitting.slots == slots { racks * fitting.count } else { 0 }
+  }
+
+  claim every slots: Int {
+    racks_with_room(layout, slots) >= racks_with_room(old layout, slots) - racks
   }
 
   spec is_first_with_room = every i in 0..at { (old layout)[i].free_slots < fitting.slots }

@@ -1,6 +1,6 @@
 // Adds the supplies and racks that the modules still need.
 import ./amounts { Fine, Money, add, times }
-import ./catalog { Catalog, Option, Part, PartKind }
+import ./catalog { Catalog, Option, Part, PartKind, has_part }
 import ./decoding { Pick }
 import ./items { Item, causes_where, is_cause_of }
 import ./layout {
@@ -85,6 +85,61 @@ spec fn are_racks(items: [Item]) -> Bool {
   every item in items { item.part.kind == :rack }
 }
 
+// Some rack that may be added is wide enough for every item, and for a supply if one is needed.
+pub spec fn can_be_completed(items: [Item], catalog: Catalog, picks: [Pick]) -> Bool {
+  any id, rack in catalog.parts {
+    rack.kind == :rack
+      and is_addable(id, rack, picks)
+      and all_fit(items, rack)
+      and (is_powered(items) or any other, supply in catalog.parts {
+        supply.kind == :supply and is_addable(other, supply, picks) and supply.slots <= rack.slots
+      })
+  }
+}
+
+spec fn all_fit(items: [Item], rack: Part) -> Bool {
+  every item in items { item.part.kind == :rack or item.part.slots <= rack.slots }
+}
+
+spec fn has_wide_rack(items: [Item], catalog: Catalog, picks: [Pick]) -> Bool {
+  any id, rack in catalog.parts {
+    rack.kind == :rack and is_addable(id, rack, picks) and all_fit(items, rack)
+  }
+}
+
+// The refusal points at the rightmost option that brings the part with no room, or draws power.
+pub spec fn is_shortage(refusal: Refusal, items: [Item], catalog: Catalog, picks: [Pick]) -> Bool {
+  blames_power =
+    not is_powered(items) and is_last(refusal.at, picks, option => draws_power(option, catalog))
+  match refusal.reason {
+    :no_supply(lacking) => blames_power
+      and lacking.units == power_lacking(items)
+      and every id, part in catalog.parts {
+        part.kind != :supply or not is_addable(id, part, picks)
+      }
+    :no_rack(name) => (any item in items {
+      item.part.name == name
+        and uses_one(item.part, :rack)
+        and is_last(refusal.at, picks, option => has_part(option, item.id))
+    })
+      or (blames_power
+        and any _, part in catalog.parts { part.kind == :supply and part.name == name })
+    else => false
+  }
+}
+
+spec fn draws_power(option: Option, catalog: Catalog) -> Bool {
+  any id, part in catalog.parts { uses_one(part, :supply) and has_part(option, id) }
+}
+
+spec fn is_last(span: Span, picks: [Pick], matters: fn(Option) -> Bool) -> Bool {
+  any i, pick in picks {
+    pick.span == span
+      and matters(pick.option)
+      and every later in i + 1..picks.size { not matters(picks[later].option) }
+  }
+}
+
 // Returns the cheapest supplies of one model and racks of one model with which the items work. The
 // two are chosen together, since a cheap supply may take so many slots that it costs a rack.
 pub fn additions_for(catalog: Catalog, picks: [Pick], items: [Item]) -> Additions {
@@ -104,8 +159,25 @@ pub fn additions_for(catalog: Catalog, picks: [Pick], items: [Item]) -> Addition
     are_added_for(result.items, items + result.items, catalog, picks)
   }
 
+  claim if fails Refusal(refusal) { is_shortage(refusal, items, catalog, picks) }
+  claim if fails Refusal(_) { not can_be_completed(items, catalog, picks) }
+
   var cheapest: Additions? = none, homeless: Item? = none
-  for supplies in supply_choices(catalog, picks, items) {
+  choices = supply_choices(catalog, picks, items)
+  for tried, supplies in choices {
+    invariant if cheapest is none {
+      every i in 0..tried { not has_wide_rack(items + choices[i], catalog, picks) }
+    }
+
+    invariant if homeless is some(item) {
+      uses_one(item.part, :rack)
+        and (items.has(item)
+          or (not is_powered(items)
+            and item.source == :added
+            and item.part.kind == :supply
+            and catalog.parts.get(item.id) == item.part))
+    }
+
     invariant if cheapest is some(best) {
       is_powered(items + best.items)
         and are_fair_additions(best.items, catalog, picks)
@@ -177,6 +249,14 @@ fn supply_choices(catalog: Catalog, picks: [Pick], items: [Item]) -> List<List<I
 
   var choices = List<List<Item>>()
   for id, part in catalog.parts {
+    invariant every done, supply in catalog.parts {
+      if not _rest.has(done) and supply.kind == :supply and is_addable(done, supply, picks) {
+        any choice in choices {
+          every item in choice { item.part == supply }
+        }
+      }
+    }
+
     invariant every choice in choices { is_fair_choice(choice, items, catalog, picks) }
 
     if part.kind != :supply or not may_add(id, part, picks) { continue }
@@ -219,6 +299,12 @@ fn cheapest_racks(catalog: Catalog, picks: [Pick], items: [Item]) -> Additions {
     houses(result.layout, items + result.items) and wastes_no_rack(result.layout)
   }
 
+  claim if fails NoRoom(no_room) {
+    items.has(no_room.item)
+      and uses_one(no_room.item.part, :rack)
+      and not has_wide_rack(items, catalog, picks)
+  }
+
   layout = arrange(items) catch no_room { return add_racks(catalog, picks, items, no_room.item) }
   Additions { items: [], layout }
 }
@@ -234,6 +320,10 @@ fn add_racks(catalog: Catalog, picks: [Pick], items: [Item], homeless: Item) -> 
 
   claim if succeeds {
     houses(result.layout, items + result.items) and wastes_no_rack(result.layout)
+  }
+
+  claim if fails NoRoom(no_room) {
+    no_room.item == homeless and not has_wide_rack(items, catalog, picks)
   }
 
   causes = in_order(
@@ -282,6 +372,8 @@ fn list_price(items: [Item]) -> Money {
 }
 
 fn last_to_draw_power(catalog: Catalog, picks: [Pick]) -> Span {
+  claim is_last(result, picks, option => draws_power(option, catalog))
+
   rightmost(picks, option => catalog.parts.any((id, part) => {
     part.watts_drawn() > 0 and option.brings(id)
   }))
@@ -289,6 +381,8 @@ fn last_to_draw_power(catalog: Catalog, picks: [Pick]) -> Span {
 
 // A shortage is blamed on the last option that has a share in it.
 fn rightmost(picks: [Pick], has_share: pure fn(Option) -> Bool) -> Span {
+  claim is_last(result, picks, has_share)
+
   picks.last_where(pick => has_share(pick.option))?.span else panic("some option is short")
 }
 
