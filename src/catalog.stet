@@ -56,13 +56,13 @@ pub type Catalog {
   pub readonly groups: List<Group>,
   pub readonly customers: Map<Text, List<Discount>>,
 }
-  claim every group in @groups { has_one_width(group) }
+  claim not @groups.is_empty() and every group in @groups { has_one_width(group) }
   claim every group in @groups {
     every _, option in group.options { can_be_met(option, @parts) }
   }
 
 pub spec fn has_one_width(group: Group) -> Bool {
-  every code, _ in group.options { code.size == group.width() > 0 }
+  group.width() > 0 and every code, _ in group.options { code.size == group.width() }
 }
 
 // Each part that the option brings is listed, and isn't one that it rules out.

@@ -1,8 +1,10 @@
 // Turns an order code into a controller that can be built.
-import ./catalog { Catalog }
+import ./catalog { Catalog, has_part }
 import ./compatibility { are_compatible, brought_is_allowed, check_compatible, is_first_objection }
 import ./decoding { Pick, decode, is_first_fault, is_reading_of, is_well_formed }
-import ./items { Item, is_brought, is_ordered_by, items_for, settles_part, unlisted_is_settled }
+import ./items {
+  Item, have_causes, is_brought, is_ordered_by, items_for, settles_part, unlisted_is_settled,
+}
 import ./layout { Bay, houses, wastes_no_rack }
 import ./refusal { Refusal }
 import ./sizing {
@@ -20,7 +22,7 @@ pub type Configuration {
   claim are_compatible(@picks)
   claim is_powered(@items) and wastes_no_supply(@items)
   claim houses(@layout, @items) and wastes_no_rack(@layout)
-  claim every item in @items { not item.causes.is_empty() }
+  claim have_causes(@items)
 
 pub fn configure(catalog: Catalog, code: Str) -> Configuration {
   claim if succeeds {
@@ -87,6 +89,12 @@ pub fn configure(catalog: Catalog, code: Str) -> Configuration {
   } by {
     is_brought(item, picks)
     brought_is_allowed(catalog, picks, item.id)
+  }
+
+  prove every item in ordered {
+    any pick in picks { has_part(pick.option, item.id) }
+  } by {
+    is_brought(item, picks)
   }
 
   added = additions_for(catalog, picks, ordered)

@@ -40,6 +40,7 @@ pub spec fn is_well_formed(code: Str, groups: [Group]) -> Bool {
 spec fn is_read_from(pick: Pick, group: Group, code: Str, start: Int) -> Bool {
   pick.span.start == start
     and pick.span.end == start + group.width() <= code.size
+    and code.bytes.is_boundary(pick.span.end)
     and code.bytes[pick.span.start..pick.span.end] == pick.code.bytes
     and pick.group == group.name
     and group.options.get(pick.code) is some(option)
@@ -121,6 +122,7 @@ pub fn decode(catalog: Catalog, code: Str) -> List<Pick> fails Refusal {
   var picks = List<Pick>(), at = 0
   for g, group in catalog.groups {
     invariant at == group_start(catalog.groups, g) <= code.size
+    invariant code.bytes.is_boundary(at)
     invariant spells_groups(code, catalog.groups, g)
     invariant reads_groups(picks, code, catalog.groups, g)
     invariant every pick in picks { can_be_met(pick.option, catalog.parts) }
@@ -138,7 +140,7 @@ pub fn decode(catalog: Catalog, code: Str) -> List<Pick> fails Refusal {
 }
 
 fn read_group(group: Group, code: Str, start: Size) -> List<Pick> fails Refusal {
-  proved require has_one_width(group) and start <= code.size
+  proved require has_one_width(group) and code.bytes.is_boundary(start)
   claim succeeds == spells(code, group, start, group.repeat)
   claim if fails refusal { is_fault_in(refusal, code, group, start) }
   claim if succeeds {
@@ -150,6 +152,7 @@ fn read_group(group: Group, code: Str, start: Size) -> List<Pick> fails Refusal 
   var picks = List<Pick>(), at = read_prefix(group, code, start)
   for done in 0..group.repeat {
     invariant at == option_start(group, start, done) <= code.size and picks.size == done
+    invariant code.bytes.is_boundary(at)
     invariant spells(code, group, start, done)
     invariant every n, pick in picks {
       is_read_from(pick, group, code, option_start(group, start, n))
@@ -165,9 +168,12 @@ fn read_group(group: Group, code: Str, start: Size) -> List<Pick> fails Refusal 
 
 // Returns where the prefix ends.
 fn read_prefix(group: Group, code: Str, start: Size) -> Size fails Refusal {
-  proved require start <= code.size
+  proved require code.bytes.is_boundary(start)
   claim succeeds == appears_at(code.bytes, group.prefix.bytes, start)
-  claim if succeeds { result == start + group.prefix.size }
+  claim if succeeds {
+    result == start + group.prefix.size and code.bytes.is_boundary(result)
+  }
+
   claim if fails refusal { is_prefix_fault(refusal, code, group, start) }
 
   for offset, expected in group.prefix.bytes {
@@ -177,11 +183,12 @@ fn read_prefix(group: Group, code: Str, start: Size) -> Size fails Refusal {
     }
   }
 
+  proof utf8_match(code.bytes, group.prefix.bytes, start)
   start + group.prefix.size
 }
 
 fn read_option(group: Group, code: Str, start: Size) -> Pick fails Refusal {
-  proved require has_one_width(group) and start <= code.size
+  proved require has_one_width(group) and code.bytes.is_boundary(start)
   claim if fails refusal { is_option_fault(refusal, code, group, start) }
   claim succeeds == has_option_at(group, code, start)
   claim if succeeds { is_read_from(result, group, code, start) }
@@ -206,6 +213,7 @@ fn read_option(group: Group, code: Str, start: Size) -> Pick fails Refusal {
     fail Refusal { at, reason: :unknown_option(group.name, typed) }
   }
 
+  proof utf8_match(code.bytes, found.bytes, start)
   Pick { group: group.name, code: found, option, span: Span { start, end: start + found.size } }
 }
 

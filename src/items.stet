@@ -39,6 +39,10 @@ spec fn spans_of(picks: [Pick], matters: fn(Option) -> Bool) -> [Span] {
   picks.filter(pick => matters(pick.option)).map(pick => pick.span)
 }
 
+pub spec fn have_causes(items: [Item]) -> Bool {
+  every item in items { not item.causes.is_empty() }
+}
+
 // These characters brought an item whose part passes the test.
 pub spec fn is_cause_of(span: Span, items: [Item], matters: fn(Part) -> Bool) -> Bool {
   any item in items { matters(item.part) and item.causes.has(span) }

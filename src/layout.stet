@@ -202,6 +202,8 @@ pub fn arrange_with_spares(items: [Item], model: Item) -> Additions {
   }
 
   layout = offered.filter(bay => bay.source != :added or not bay.modules.is_empty())
+  prove racks_in(offered, model.id, model.part.slots, :added) == modules
+  prove layout.sum(bay => if bay.source == :added { bay.count } else { 0 }) <= modules
   used = layout.sum(bay => if bay.source == :added { bay.count } else { 0 })
   prove every id: Text, slots: Int {
     modules_in(layout, id, slots) == modules_in(offered, id, slots)

@@ -5,7 +5,7 @@ import ./amounts {
 }
 import ./catalog { Discount }
 import ./decoding { Pick }
-import ./items { Item, Source, causes_where, is_cause_of }
+import ./items { Item, Source, causes_where, have_causes, is_cause_of }
 import ./refusal { Span }
 
 // `causes` are the characters of the code that the line is due to.
@@ -240,6 +240,7 @@ pub spec fn lists_copper(
 
 // There's one line, so that it's rounded once, or none if no part has copper in it.
 pub fn copper_lines(items: [Item], base: PricePerKg, today: PricePerKg) -> List<Line> {
+  proved require have_causes(items)
   claim if succeeds { lists_copper(result, items, base, today) }
   claim if succeeds { cents_in(result) == copper_cents(items, base, today) >= 0 }
 
@@ -250,13 +251,21 @@ pub fn copper_lines(items: [Item], base: PricePerKg, today: PricePerKg) -> List<
 
   if weight == 0 { return [] }
 
+  prove any item in items { item.part.copper_kg > 0 }
+  causes = causes_where(items, part => part.copper_kg > 0)
+  prove not causes.is_empty() by {
+    if items.first_where(item => item.part.copper_kg > 0) is some(item) {
+      prove causes.has(item.causes[0])
+    }
+  }
+
   rate: PricePerKg = max(today, base) - base
   [
     Line {
       name: "Copper surcharge",
       basis: :metal(weight, rate),
       amount: price_by_weight(weight, rate),
-      causes: causes_where(items, part => part.copper_kg > 0),
+      causes,
     },
   ]
 }

@@ -27,6 +27,8 @@ pub data Quote {
 }
 
 pub fn quote(catalog: Catalog, code: Str, terms: Terms) -> Quote {
+  claim never panics
+  claim terminates
   claim if succeeds { identical(result.configuration, configure(catalog, code)) }
   claim if configure(catalog, code) fails Refusal(refusal) {
     fails Refusal(same) and same == refusal
@@ -54,6 +56,7 @@ pub fn quote(catalog: Catalog, code: Str, terms: Terms) -> Quote {
   configuration = configure(catalog, code)
   hardware = hardware_lines(configuration.picks, configuration.items)
   hardware_price = total(hardware)
+  prove hardware_price >= 0
   charges = charge_lines(configuration.picks, hardware_price)
   list_price = add(hardware_price, total(charges))
   discounts = discount_lines(terms.discounts, list_price, Span { start: 0, end: code.size })

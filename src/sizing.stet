@@ -2,7 +2,7 @@
 import ./amounts { Fine, Money, add, times }
 import ./catalog { Catalog, Option, Part, PartKind, has_part }
 import ./decoding { Pick }
-import ./items { Item, causes_where, is_cause_of }
+import ./items { Item, causes_where, have_causes, is_cause_of }
 import ./layout {
   Additions, NoRoom, arrange, arrange_with_spares, has_no_added_rack, houses, houses_either_way,
   wastes_no_rack,
@@ -69,12 +69,13 @@ spec fn are_added_for(added: [Item], items: [Item], catalog: Catalog, picks: [Pi
   }
 }
 
-spec fn have_causes(items: [Item]) -> Bool {
-  every item in items { not item.causes.is_empty() }
-}
-
-spec fn are_ordered(items: [Item]) -> Bool {
-  every item in items { item.source != :added }
+// The options bring each of the items from the catalog.
+spec fn are_ordered(items: [Item], catalog: Catalog, picks: [Pick]) -> Bool {
+  every item in items {
+    item.source != :added
+      and catalog.parts.get(item.id) == item.part
+      and any pick in picks { has_part(pick.option, item.id) }
+  }
 }
 
 spec fn are_supplies(items: [Item]) -> Bool {
@@ -143,7 +144,7 @@ spec fn is_last(span: Span, picks: [Pick], matters: fn(Option) -> Bool) -> Bool 
 // Returns the cheapest supplies of one model and racks of one model with which the items work. The
 // two are chosen together, since a cheap supply may take so many slots that it costs a rack.
 pub fn additions_for(catalog: Catalog, picks: [Pick], items: [Item]) -> Additions {
-  proved require are_ordered(items) and have_causes(items)
+  proved require are_ordered(items, catalog, picks) and have_causes(items)
   claim if succeeds {
     is_powered(items + result.items) and are_fair_additions(result.items, catalog, picks)
   }
@@ -162,6 +163,7 @@ pub fn additions_for(catalog: Catalog, picks: [Pick], items: [Item]) -> Addition
   claim if fails Refusal(refusal) { is_shortage(refusal, items, catalog, picks) }
   claim if fails Refusal(_) { not can_be_completed(items, catalog, picks) }
 
+  proof someone_draws_power(items, catalog, picks)
   var cheapest: Additions? = none, homeless: Item? = none
   choices = supply_choices(catalog, picks, items)
   for tried, supplies in choices {
@@ -169,6 +171,7 @@ pub fn additions_for(catalog: Catalog, picks: [Pick], items: [Item]) -> Addition
       every i in 0..tried { not has_wide_rack(items + choices[i], catalog, picks) }
     }
 
+    invariant tried == 0 or cheapest is not none or homeless is not none
     invariant if homeless is some(item) {
       uses_one(item.part, :rack)
         and (items.has(item)
@@ -226,7 +229,7 @@ spec fn is_fair_choice(supplies: [Item], items: [Item], catalog: Catalog, picks:
 
 // Each choice is enough of one model. If no power is lacking, the only choice is to add nothing.
 fn supply_choices(catalog: Catalog, picks: [Pick], items: [Item]) -> List<List<Item>> {
-  proved require are_ordered(items) and have_causes(items)
+  proved require are_ordered(items, catalog, picks) and have_causes(items)
   claim if succeeds {
     every choice in result { is_fair_choice(choice, items, catalog, picks) }
   }
@@ -268,6 +271,7 @@ fn supply_choices(catalog: Catalog, picks: [Pick], items: [Item]) -> List<List<I
     choices.push(choice)
   }
 
+  proof someone_draws_power(items, catalog, picks)
   if choices.is_empty() {
     fail Refusal { at: last_to_draw_power(catalog, picks), reason: :no_supply(lacking) }
   }
@@ -372,6 +376,7 @@ fn list_price(items: [Item]) -> Money {
 }
 
 fn last_to_draw_power(catalog: Catalog, picks: [Pick]) -> Span {
+  proved require any pick in picks { draws_power(pick.option, catalog) }
   claim is_last(result, picks, option => draws_power(option, catalog))
 
   rightmost(picks, option => catalog.parts.any((id, part) => {
@@ -381,6 +386,7 @@ fn last_to_draw_power(catalog: Catalog, picks: [Pick]) -> Span {
 
 // A shortage is blamed on the last option that has a share in it.
 fn rightmost(picks: [Pick], has_share: pure fn(Option) -> Bool) -> Span {
+  proved require any pick in picks { has_share(pick.option) }
   claim is_last(result, picks, has_share)
 
   picks.last_where(pick => has_share(pick.option))?.span else panic("some option is short")
@@ -403,4 +409,11 @@ proof fn additions_bring_no_causes(
   require are_racks(racks) and are_added_for(racks, items + supplies, catalog, picks)
   require are_supplies(supplies) and are_added_for(supplies, items, catalog, picks)
   claim are_added_for(racks + supplies, items + (racks + supplies), catalog, picks)
+}
+
+proof fn someone_draws_power(items: [Item], catalog: Catalog, picks: [Pick]) {
+  require are_ordered(items, catalog, picks)
+  claim is_powered(items) or any pick in picks { draws_power(pick.option, catalog) }
+
+  prove is_powered(items) or any item in items { uses_one(item.part, :supply) }
 }
