@@ -1,4 +1,6 @@
 // Adds the supplies and racks that the modules still need.
+part sizing_rules, proofs/sizing
+
 import ./amounts { Fine, Money, add, times }
 import ./catalog { Catalog, Option, Part, PartKind, has_part }
 import ./decoding { Pick }
@@ -9,159 +11,16 @@ import ./layout {
 }
 import ./refusal { Reason, Refusal, Span, in_order }
 
-pub spec fn is_powered(items: [Item]) -> Bool { power_lacking(items) <= 0 }
-
-// In the smallest unit of Watts.
-spec fn power_lacking(items: [Item]) -> Int {
-  items.sum(item => {
-    watts = item.part.watts.units * item.quantity
-    if item.part.kind == :supply { -watts } else { watts }
-  })
-}
-
-// It's a rack or a supply that the catalog offers for adding, and no option rules it out.
-pub spec fn is_addable(id: Str, part: Part, picks: [Pick]) -> Bool {
-  part.kind is :rack | :supply
-    and part.added_as_needed
-    and every pick in picks { not pick.option.rules_out.has(id) }
-}
-
-pub spec fn are_fair_additions(added: [Item], catalog: Catalog, picks: [Pick]) -> Bool {
-  every item in added {
-    catalog.parts.get(item.id) == item.part
-      and item.source == :added
-      and is_addable(item.id, item.part, picks)
-  }
-}
-
-// Without any one of the added supplies, power would be lacking.
-pub spec fn wastes_no_supply(items: [Item]) -> Bool {
-  every item in items {
-    if item.source == :added and item.part.kind == :supply {
-      power_lacking(items) + item.part.watts.units > 0
-    }
-  }
-}
-
-// An added rack or supply names just the characters of the items that use one, and those of the
-// options that rule out another of its kind.
-pub spec fn is_added_for(added: Item, items: [Item], catalog: Catalog, picks: [Pick]) -> Bool {
-  every span: Span {
-    added.causes.has(span)
-      == (is_cause_of(span, items, part => uses_one(part, added.part.kind))
-        or is_restriction(span, added.part.kind, catalog, picks))
-  }
-}
-
-spec fn uses_one(part: Part, kind: PartKind) -> Bool {
-  part.kind != kind and if kind == :rack { part.slots > 0 } else { part.watts > 0 }
-}
-
-spec fn is_restriction(span: Span, kind: PartKind, catalog: Catalog, picks: [Pick]) -> Bool {
-  any pick in picks {
-    pick.span == span and any id in pick.option.rules_out { catalog.parts.get(id)?.kind == kind }
-  }
-}
-
-spec fn are_added_for(added: [Item], items: [Item], catalog: Catalog, picks: [Pick]) -> Bool {
-  every item in added {
-    is_added_for(item, items, catalog, picks) and not item.causes.is_empty()
-  }
-}
-
-// The options bring each of the items from the catalog.
-spec fn are_ordered(items: [Item], catalog: Catalog, picks: [Pick]) -> Bool {
-  every item in items {
-    item.source != :added
-      and catalog.parts.get(item.id) == item.part
-      and any pick in picks { has_part(pick.option, item.id) }
-  }
-}
-
-spec fn are_supplies(items: [Item]) -> Bool {
-  every item in items { item.part.kind == :supply }
-}
-
-spec fn are_racks(items: [Item]) -> Bool {
-  every item in items { item.part.kind == :rack }
-}
-
-// Some rack that may be added is wide enough for every item, and for a supply if one is needed.
-pub spec fn can_be_completed(items: [Item], catalog: Catalog, picks: [Pick]) -> Bool {
-  any id, rack in catalog.parts {
-    rack.kind == :rack
-      and is_addable(id, rack, picks)
-      and all_fit(items, rack)
-      and (is_powered(items) or any other, supply in catalog.parts {
-        supply.kind == :supply and is_addable(other, supply, picks) and supply.slots <= rack.slots
-      })
-  }
-}
-
-spec fn all_fit(items: [Item], rack: Part) -> Bool {
-  every item in items { item.part.kind == :rack or item.part.slots <= rack.slots }
-}
-
-spec fn has_wide_rack(items: [Item], catalog: Catalog, picks: [Pick]) -> Bool {
-  any id, rack in catalog.parts {
-    rack.kind == :rack and is_addable(id, rack, picks) and all_fit(items, rack)
-  }
-}
-
-// The refusal points at the rightmost option that brings the part with no room, or draws power.
-pub spec fn is_shortage(refusal: Refusal, items: [Item], catalog: Catalog, picks: [Pick]) -> Bool {
-  blames_power =
-    not is_powered(items) and is_last(refusal.at, picks, option => draws_power(option, catalog))
-  match refusal.reason {
-    :no_supply(lacking) => blames_power
-      and lacking.units == power_lacking(items)
-      and every id, part in catalog.parts {
-        part.kind != :supply or not is_addable(id, part, picks)
-      }
-    :no_rack(name) => (any item in items {
-      item.part.name == name
-        and uses_one(item.part, :rack)
-        and is_last(refusal.at, picks, option => has_part(option, item.id))
-    })
-      or (blames_power
-        and any _, part in catalog.parts { part.kind == :supply and part.name == name })
-    else => false
-  }
-}
-
-spec fn draws_power(option: Option, catalog: Catalog) -> Bool {
-  any id, part in catalog.parts { uses_one(part, :supply) and has_part(option, id) }
-}
-
-spec fn is_last(span: Span, picks: [Pick], matters: fn(Option) -> Bool) -> Bool {
-  any i, pick in picks {
-    pick.span == span
-      and matters(pick.option)
-      and every later in i + 1..picks.size { not matters(picks[later].option) }
-  }
-}
-
 // Returns the cheapest supplies of one model and racks of one model with which the items work. The
 // two are chosen together, since a cheap supply may take so many slots that it costs a rack.
 pub fn additions_for(catalog: Catalog, picks: [Pick], items: [Item]) -> Additions {
   proved require are_ordered(items, catalog, picks) and have_causes(items)
-  claim if succeeds {
-    is_powered(items + result.items) and are_fair_additions(result.items, catalog, picks)
-  }
-
-  claim if succeeds {
-    houses(result.layout, items + result.items) and wastes_no_rack(result.layout)
-  }
+  claim if succeeds { completes(result, items, catalog, picks) }
+  claim if fails Refusal(refusal) { is_shortage(refusal, items, catalog, picks) }
+  claim if fails Refusal(_) { not can_be_completed(items, catalog, picks) }
 
   // Nobody pays for a supply when those that the options bring are enough.
   claim if succeeds and is_powered(items) { are_racks(result.items) }
-  claim if succeeds { wastes_no_supply(items + result.items) }
-  claim if succeeds {
-    are_added_for(result.items, items + result.items, catalog, picks)
-  }
-
-  claim if fails Refusal(refusal) { is_shortage(refusal, items, catalog, picks) }
-  claim if fails Refusal(_) { not can_be_completed(items, catalog, picks) }
 
   proof someone_draws_power(items, catalog, picks)
   var cheapest: Additions? = none, homeless: Item? = none
@@ -181,17 +40,7 @@ pub fn additions_for(catalog: Catalog, picks: [Pick], items: [Item]) -> Addition
             and catalog.parts.get(item.id) == item.part))
     }
 
-    invariant if cheapest is some(best) {
-      is_powered(items + best.items)
-        and are_fair_additions(best.items, catalog, picks)
-        and houses(best.layout, items + best.items)
-        and wastes_no_rack(best.layout)
-    }
-
-    invariant if cheapest is some(best) { wastes_no_supply(items + best.items) }
-    invariant if cheapest is some(best) {
-      are_added_for(best.items, items + best.items, catalog, picks)
-    }
+    invariant if cheapest is some(best) { completes(best, items, catalog, picks) }
 
     racks = cheapest_racks(catalog, picks, items + supplies) catch NoRoom(no_room) {
       homeless = no_room.item
@@ -219,14 +68,6 @@ pub fn additions_for(catalog: Catalog, picks: [Pick], items: [Item]) -> Addition
   }
 }
 
-spec fn is_fair_choice(supplies: [Item], items: [Item], catalog: Catalog, picks: [Pick]) -> Bool {
-  are_supplies(supplies)
-    and is_powered(items + supplies)
-    and wastes_no_supply(items + supplies)
-    and are_fair_additions(supplies, catalog, picks)
-    and are_added_for(supplies, items, catalog, picks)
-}
-
 // Each choice is enough of one model. If no power is lacking, the only choice is to add nothing.
 fn supply_choices(catalog: Catalog, picks: [Pick], items: [Item]) -> List<List<Item>> {
   proved require are_ordered(items, catalog, picks) and have_causes(items)
@@ -236,6 +77,18 @@ fn supply_choices(catalog: Catalog, picks: [Pick], items: [Item]) -> List<List<I
 
   claim if succeeds and is_powered(items) {
     every choice in result { choice.is_empty() }
+  }
+
+  // Every supply that may be added is tried.
+  claim if succeeds { not result.is_empty() }
+  claim if succeeds and not is_powered(items) {
+    every id, part in catalog.parts {
+      part.kind != :supply or not is_addable(id, part, picks) or has_choice_of(result, part)
+    }
+  }
+
+  claim if fails Refusal(refusal) {
+    refusal.reason is :no_supply(_) and is_shortage(refusal, items, catalog, picks)
   }
 
   lacking = watts_lacking(items)
@@ -254,9 +107,7 @@ fn supply_choices(catalog: Catalog, picks: [Pick], items: [Item]) -> List<List<I
   for id, part in catalog.parts {
     invariant every done, supply in catalog.parts {
       if not _rest.has(done) and supply.kind == :supply and is_addable(done, supply, picks) {
-        any choice in choices {
-          every item in choice { item.part == supply }
-        }
+        has_choice_of(choices, supply)
       }
     }
 
@@ -294,15 +145,7 @@ fn watts_lacking(items: [Item]) -> Fine {
 // Adds nothing if the items' own racks have room.
 fn cheapest_racks(catalog: Catalog, picks: [Pick], items: [Item]) -> Additions {
   proved require has_no_added_rack(items) and have_causes(items)
-  claim if succeeds { are_added_for(result.items, items, catalog, picks) }
-  claim if succeeds {
-    are_racks(result.items) and are_fair_additions(result.items, catalog, picks)
-  }
-
-  claim if succeeds {
-    houses(result.layout, items + result.items) and wastes_no_rack(result.layout)
-  }
-
+  claim if succeeds { is_fair_housing(result, items, catalog, picks) }
   claim if fails NoRoom(no_room) {
     items.has(no_room.item)
       and uses_one(no_room.item.part, :rack)
@@ -317,15 +160,7 @@ fn cheapest_racks(catalog: Catalog, picks: [Pick], items: [Item]) -> Additions {
 fn add_racks(catalog: Catalog, picks: [Pick], items: [Item], homeless: Item) -> Additions {
   proved require items.has(homeless) and uses_one(homeless.part, :rack)
   proved require has_no_added_rack(items) and have_causes(items)
-  claim if succeeds { are_added_for(result.items, items, catalog, picks) }
-  claim if succeeds {
-    are_racks(result.items) and are_fair_additions(result.items, catalog, picks)
-  }
-
-  claim if succeeds {
-    houses(result.layout, items + result.items) and wastes_no_rack(result.layout)
-  }
-
+  claim if succeeds { is_fair_housing(result, items, catalog, picks) }
   claim if fails NoRoom(no_room) {
     no_room.item == homeless and not has_wide_rack(items, catalog, picks)
   }
@@ -334,10 +169,14 @@ fn add_racks(catalog: Catalog, picks: [Pick], items: [Item], homeless: Item) -> 
     causes_where(items, part => part.slots_taken() > 0) + restrictions_on(:rack, catalog, picks)
   )
 
+  prove causes.has(homeless.causes[0])
   var cheapest: Additions? = none
   for id, part in catalog.parts {
+    invariant if cheapest is some(best) { is_fair_housing(best, items, catalog, picks) }
+
     if part.kind != :rack or not may_add(id, part, picks) { continue }
     model = Item { id, part, quantity: 1, source: :added, causes: copy causes }
+    prove is_added_for(model, items, catalog, picks)
     racks = arrange_with_spares(items, model) catch NoRoom(_) { continue }
     if is_cheaper(racks, cheapest) { cheapest = racks }
   }
@@ -389,31 +228,5 @@ fn rightmost(picks: [Pick], has_share: pure fn(Option) -> Bool) -> Span {
   proved require any pick in picks { has_share(pick.option) }
   claim is_last(result, picks, has_share)
 
-  picks.last_where(pick => has_share(pick.option))?.span else panic("some option is short")
-}
-
-proof fn racks_leave_power_alone(items: [Item], racks: [Item], supplies: [Item]) {
-  require are_racks(racks)
-  claim power_lacking(items + (racks + supplies)) == power_lacking(items + supplies)
-  claim if wastes_no_supply(items + supplies) { wastes_no_supply(items + (racks + supplies)) }
-}
-
-// Racks take no slots, and neither racks nor supplies draw power.
-proof fn additions_bring_no_causes(
-  catalog: Catalog,
-  picks: [Pick],
-  items: [Item],
-  racks: [Item],
-  supplies: [Item],
-) {
-  require are_racks(racks) and are_added_for(racks, items + supplies, catalog, picks)
-  require are_supplies(supplies) and are_added_for(supplies, items, catalog, picks)
-  claim are_added_for(racks + supplies, items + (racks + supplies), catalog, picks)
-}
-
-proof fn someone_draws_power(items: [Item], catalog: Catalog, picks: [Pick]) {
-  require are_ordered(items, catalog, picks)
-  claim is_powered(items) or any pick in picks { draws_power(pick.option, catalog) }
-
-  prove is_powered(items) or any item in items { uses_one(item.part, :supply) }
+  picks.last_where(pick => has_share(pick.option))?.span else panic("an option caused it")
 }

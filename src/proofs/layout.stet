@@ -1,0 +1,18 @@
+part of layout
+
+proof fn bay_is_among(layout: [Bay], items: [Item], bay: Bay) {
+  require houses(layout, items) and layout.has(bay)
+  claim any item in items {
+    item.part.kind == :rack
+      and item.id == bay.rack_id
+      and item.part.slots == bay.slots
+      and item.source == bay.source
+  }
+
+  prove racks_in(layout, bay.rack_id, bay.slots, bay.source) > 0
+}
+
+// The order of the items doesn't matter.
+pub proof fn houses_either_way(layout: [Bay], a: [Item], b: [Item], c: [Item]) {
+  claim if houses(layout, a + b + c) { houses(layout, a + (c + b)) }
+}
