@@ -5,6 +5,7 @@ import ./items { Source }
 import ./lines { Basis, Line }
 import ./quoting { Terms, quote }
 import ./refusal { Reason, Refusal, Span }
+import ./report { quote_text }
 import ./sample { sample }
 
 table Id   | kind: PartKind {
@@ -314,6 +315,46 @@ test "a quote agrees with the model, line by line" (world: World) {
     positions = positions_of(delivered, id => world.of(id).grams > 0)
     expect priced.surcharges == [line("Copper surcharge", basis, copper, positions)]
   }
+}
+
+fn printed_rows(lines: [Line], total_name: Str, total: Money) -> List<Text> {
+  rows = lines.map(line => {
+    basis = match line.basis {
+      :option => "option"
+      :part(id, quantity, _, :included) => "{quantity} {id}, included"
+      :part(id, quantity, each, _) => "{quantity} {id} at {each}"
+      :share(percent, base) => "{percent.units / 10_000}% of {base}"
+      :metal(weight, rate) => "{F64(weight.units) / 10_000.0} kg at {F64(rate.units) / 10_000.0}/kg"
+    }
+
+    causes =
+      line.causes.map(span => if span.end - span.start == 5 { "xxxxx@1-5" } else { "x@{span.end}" })
+    "{line.name} {basis} {line.amount} {causes.join(" ")}"
+  })
+
+  if rows.is_empty() and total_name != "Net price" { [] } else { rows + ["{total_name} {total}"] }
+}
+
+test "the printed quote shows each line, total and rack that was worked out" (world: World) {
+  priced = quote(world.catalog(), "xxxxx", world.terms()) catch Refusal(_) { return }
+  ids = world.delivered().map(unit => unit.id)
+  drawn = ids.filter(id => id.kind != :supply).sum(id => world.watts(id))
+  racks = priced.configuration.layout.map(bay => {
+    used = bay.modules.sum(fitting => fitting.slots * fitting.count)
+    each = if bay.count > 1 { " in each" } else { "" }
+    modules = bay.modules.map(fitting => " {fitting.count} {fitting.id}").join(",")
+    "{bay.count} {bay.rack_id} {used} of {bay.slots} slots{each}{modules}"
+  })
+
+  var rows: List<Text> = ["Quote for xxxxx", "", "Item Basis EUR Characters"]
+  rows += printed_rows(priced.hardware, "Hardware", priced.hardware_price)
+  rows += printed_rows(priced.charges, "List price", priced.list_price)
+  rows += printed_rows(priced.discounts, "After discounts", priced.discounted_price)
+  rows += printed_rows(priced.surcharges, "Net price", priced.net_price)
+  rows.push("")
+  rows += racks
+  rows.push("Power {drawn} of {drawn - world.lacking(ids)} W")
+  expect quote_text(priced).lines().map(row => row.words().list().join(" ")) == rows
 }
 
 test "of all the example's codes, just those that break a rule are refused" {

@@ -1,5 +1,5 @@
 import ./amounts { PercentOff, TooLarge }
-import ./sample { sample, sample_with }
+import ./sample { sample, sample_json, sample_with }
 
 const list_terms = Terms { copper_per_kg: 9.20 }
 
@@ -41,6 +41,17 @@ test "a price that doesn't fit is refused" {
   catalog = sample_with("145.00", "90000000000000000.00")
   expect quote(catalog, "RC5-C1A-DXXX-00", list_terms).list_price == 90000000000000948.40
   expect quote(catalog, each("RC5-C1A-DDXX-00", "RC5-C1A-DXXX-0B"), list_terms) fails TooLarge {}
+}
+
+test "a charge or a surcharge that doesn't fit is refused" {
+  dear = sample_json.replace("145.00", "90000000000000000.00")
+  doubled = Catalog.read(dear.replace(`"charge_percent": 4`, `"charge_percent": 200`))
+  expect quote(doubled, "RC5-C1A-DXXX-0B", list_terms) fails TooLarge {}
+
+  heavy = sample_with(`"copper_kg": 0.03`, `"copper_kg": 900000000000000`)
+  expect quote(heavy, "RC5-C1A-DXXX-00", Terms { copper_per_kg: 101.50 }).surcharges[0].amount
+    == 90000000000000057.50
+  expect quote(heavy, "RC5-C1A-DXXX-00", Terms { copper_per_kg: 111.50 }) fails TooLarge {}
 }
 
 fn with_discounts(percents: [PercentOff]) -> Terms {

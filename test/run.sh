@@ -28,5 +28,11 @@ expect_text err 'position 7'
 expect_exit 2 "$PROGRAM" missing RC5-K1D-DRDX-1B --copper 9.20
 expect_text err 'no such file or folder'
 
+# Not every system has a device that's always full.
+if [ -w /dev/full ]; then
+  expect_exit 3 sh -c '"$@" > /dev/full' sh "$PROGRAM" "$examples/catalog.json" RC5-K1D-DRDX-1B --copper 9
+  expect_text err 'the quote is incomplete'
+fi
+
 expect_exit 0 "$PROGRAM" --help
 expect_text out usage
