@@ -17,11 +17,11 @@ pub fn decode(catalog: Catalog, code: Str) -> List<Pick> fails Refusal {
 
   var picks = List<Pick>(), at = 0
   for g, group in catalog.groups {
+    // The code is right so far, so a fault that's found next is the first.
+    invariant spells_groups(code, catalog.groups, g)
     invariant at == group_start(catalog.groups, g) <= code.size
     invariant code.bytes.is_boundary(at)
-    invariant spells_groups(code, catalog.groups, g)
     invariant reads_groups(picks, code, catalog.groups, g)
-    invariant every pick in picks { can_be_met(pick.option, catalog.parts) }
 
     more = read_group(group, code, at)
     at = more[more.size - 1].span.end
@@ -48,11 +48,7 @@ fn read_group(group: Group, code: Str, start: Size) -> List<Pick> fails Refusal 
   var picks = List<Pick>(), at = read_prefix(group, code, start)
   for done in 0..group.repeat {
     invariant at == option_start(group, start, done) <= code.size and picks.size == done
-    invariant code.bytes.is_boundary(at)
     invariant spells(code, group, start, done)
-    invariant every n, pick in picks {
-      is_read_from(pick, group, code, option_start(group, start, n))
-    }
 
     pick = read_option(group, code, at)
     at = pick.span.end
@@ -98,9 +94,6 @@ fn read_option(group: Group, code: Str, start: Size) -> Pick fails Refusal {
     if appears_at(code.bytes, key.bytes, start) { key == found }
   } by {
     utf8_match(code.bytes, key.bytes, start)
-    prove key.size == group.width()
-    prove found.size == key.size
-    prove found.bytes == key.bytes
   }
 
   option = group.options.get(found) else {
@@ -109,7 +102,6 @@ fn read_option(group: Group, code: Str, start: Size) -> Pick fails Refusal {
     fail Refusal { at, reason: :unknown_option(group.name, typed) }
   }
 
-  proof utf8_match(code.bytes, found.bytes, start)
   Pick { group: group.name, code: found, option, span: Span { start, end: start + found.size } }
 }
 

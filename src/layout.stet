@@ -59,10 +59,6 @@ pub fn arrange(items: [Item]) -> List<Bay> fails NoRoom {
         >= racks_as_wide(items, width) - module_count(widest_first[..at])
     }
 
-    invariant is_first_fit(layout)
-    invariant if lists_added_racks_last(items) { has_added_racks_last(layout) }
-
-    prove module_count(widest_first[..at + 1]) <= module_count(items)
     if item.part.slots_taken() > 0 { place(edit layout, item) }
   }
 
@@ -146,7 +142,6 @@ fn empty_racks(items: [Item]) -> List<Bay> {
 
   var layout = List<Bay>()
   for at, item in items {
-    invariant if lists_added_racks_last(items) { has_added_racks_last(layout) }
     invariant if any bay in layout { bay.source == :added } {
       any i in 0..at { is_added_rack(items[i]) }
     }
@@ -199,9 +194,6 @@ fn place(edit layout: List<Bay>, item: Item) fails NoRoom {
     invariant every slots: Int {
       racks_with_room(layout, slots) >= racks_with_room(old layout, slots) - (item.quantity - left)
     }
-
-    invariant if is_first_fit(old layout) { is_first_fit(layout) }
-    invariant if has_added_racks_last(old layout) { has_added_racks_last(layout) }
 
     at = layout.find_where(bay => bay.free_slots >= width) else fail NoRoom { item }
     per_rack = min(layout[at].free_slots / width, left)

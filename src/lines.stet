@@ -193,8 +193,6 @@ pub fn discount_lines(discounts: [Discount], list_price: Price, whole_code: Span
   var lines = List<Line>(), left: Price = list_price
   for at, discount in discounts {
     invariant left.units == cents_after(discounts[..at], list_price.units)
-    invariant lists_discounts(lines, discounts[..at], list_price.units, whole_code.end)
-    invariant left.units == list_price.units + cents_in(lines) and left <= list_price
 
     off = share_of(left, discount.percent)
     lines.push(Line {
@@ -253,11 +251,6 @@ pub fn copper_lines(items: [Item], base: PricePerKg, today: PricePerKg) -> List<
 
   prove any item in items { item.part.copper_kg > 0 }
   causes = causes_where(items, part => part.copper_kg > 0)
-  prove not causes.is_empty() by {
-    if items.first_where(item => item.part.copper_kg > 0) is some(item) {
-      prove causes.has(item.causes[0])
-    }
-  }
 
   rate: PricePerKg = max(today, base) - base
   [

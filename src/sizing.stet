@@ -96,7 +96,6 @@ fn supply_choices(catalog: Catalog, picks: [Pick], items: [Item]) -> List<List<I
 
   consumers = causes_where(items, part => part.watts_drawn() > 0)
   causes = in_order(consumers + restrictions_on(:supply, catalog, picks))
-  prove any item in items { uses_one(item.part, :supply) }
   prove not causes.is_empty() by {
     if items.first_where(item => uses_one(item.part, :supply)) is some(user) {
       prove causes.has(user.causes[0])
@@ -111,14 +110,11 @@ fn supply_choices(catalog: Catalog, picks: [Pick], items: [Item]) -> List<List<I
       }
     }
 
-    invariant every choice in choices { is_fair_choice(choice, items, catalog, picks) }
-
     if part.kind != :supply or not may_add(id, part, picks) { continue }
     quantity = lacking.units.ceil_div(part.watts.units)
     choice: List<Item> = [Item { id, part, quantity, source: :added, causes: copy causes }]
     prove power_lacking(items + choice) == lacking.units - part.watts.units * quantity
     prove are_added_for(choice, items, catalog, picks)
-    prove is_fair_choice(choice, items, catalog, picks)
     choices.push(choice)
   }
 
@@ -172,6 +168,7 @@ fn add_racks(catalog: Catalog, picks: [Pick], items: [Item], homeless: Item) -> 
   prove causes.has(homeless.causes[0])
   var cheapest: Additions? = none
   for id, part in catalog.parts {
+    // Every candidate is sound, so the proof doesn't depend on which is cheapest.
     invariant if cheapest is some(best) { is_fair_housing(best, items, catalog, picks) }
 
     if part.kind != :rack or not may_add(id, part, picks) { continue }

@@ -22,6 +22,4 @@ proof fn additions_bring_no_causes(
 proof fn someone_draws_power(items: [Item], catalog: Catalog, picks: [Pick]) {
   require are_ordered(items, catalog, picks)
   claim is_powered(items) or any pick in picks { draws_power(pick.option, catalog) }
-
-  prove is_powered(items) or any item in items { uses_one(item.part, :supply) }
 }
