@@ -13,6 +13,7 @@ pub Span is Shown {
 // Sorts the spans from left to right, and drops repeats.
 pub fn in_order(spans: [Span]) -> List<Span> {
   claim every span: Span { result.has(span) == spans.has(span) }
+  claim every j in 0..result.size, i in 0..j { result[i].start <= result[j].start }
 
   var sorted = spans.sorted_by(span => span.start)
   sorted.dedup()
