@@ -22,6 +22,12 @@ test "an option is refused without one that it needs" {
   expect refusal_of("RC5-C1D-XMXX-00", either) == `position 10: "Motion" needs processor C2 or K1`
 }
 
+test "an option that comes in pairs isn't its own partner" {
+  catalog = sample_with(`{"processor": ["C2"]}`, `{"I/O": ["M"]}`)
+  expect refusal_of("RC5-C2A-MXMX-00", catalog) == "accepted"
+  expect refusal_of("RC5-C2A-XMXX-00", catalog) == `position 10: "Motion" needs I/O M`
+}
+
 test "a code is only matched in the group that the rule names" {
   catalog = sample_with(`{"I/O": ["R"]}`, `{"I/O": ["D"]}`)
   expect refusal_of("RC5-C1D-RXXX-20", catalog) == "accepted"
