@@ -137,7 +137,8 @@ fn Chosen.rule(self, shapes: [Shape]) -> Rule { shapes[@group].rules[Int(@letter
 
 fn check_rules(shapes: [Shape], chosen: [Chosen]) fails Refusal {
   for one in chosen {
-    for other in chosen.filter(other => other != one) {
+    others = chosen.filter(other => other != one)
+    for other in others {
       clashes = match one.rule(shapes) {
         :not_with(group, letter) => other.group == group and other.letter == letter
         :charge => other.name() == one.name()
@@ -151,7 +152,7 @@ fn check_rules(shapes: [Shape], chosen: [Chosen]) fails Refusal {
     }
 
     :only_with(group, letter) = one.rule(shapes) else continue
-    if not chosen.any(other => other.group == group and other.letter == letter) {
+    if not others.any(other => other.group == group and other.letter == letter) {
       codes: List<Text> = [shapes[group].code(letter)]
       fail Refusal { at: one.at, reason: :needs_option(one.name(), "{group}", codes) }
     }

@@ -7,13 +7,15 @@ pub spec fn are_compatible(picks: [Pick]) -> Bool {
   every i in 0..picks.size { is_content(picks, i) }
 }
 
-// The pick at `i` objects to no other pick, and has each one that it needs.
+// The pick at `i` objects to no other pick, and another meets each of its needs.
 spec fn is_content(picks: [Pick], i: Int) -> Bool {
   0 <= i < picks.size
     and (every j in 0..picks.size { i == j or tolerates(picks[i], picks[j]) })
-    and every group, codes in picks[i].option.only_with {
-      any pick in picks { pick.group == group and codes.has(pick.code) }
-    }
+    and every group, codes in picks[i].option.only_with { has_partner(picks, i, group, codes) }
+}
+
+spec fn has_partner(picks: [Pick], i: Int, group: Str, codes: [Text]) -> Bool {
+  any j, other in picks { i != j and other.group == group and codes.has(other.code) }
 }
 
 spec fn tolerates(pick: Pick, other: Pick) -> Bool {
@@ -43,7 +45,7 @@ spec fn is_objection_of(refusal: Refusal, picks: [Pick], i: Int) -> Bool {
       }
     :needs_option(name, group, codes) => name == pick.option.name
       and pick.option.only_with.get(group) == codes
-      and every other in picks { other.group != group or not codes.has(other.code) }
+      and not has_partner(picks, i, group, codes)
     else => false
   }
 }
