@@ -71,10 +71,14 @@ fn check_pick(picks: [Pick], i: Size) fails Refusal {
   }
 
   for group, codes in pick.option.only_with {
-    if not picks.any(other => other.group == group and codes.has(other.code)) {
+    if not is_chosen(picks[..i], group, codes) and not is_chosen(picks[i + 1..], group, codes) {
       fail Refusal { at: pick.span, reason: :needs_option(pick.option.name, group, codes) }
     }
   }
+}
+
+fn is_chosen(picks: [Pick], group: Str, codes: [Text]) -> Bool {
+  picks.any(pick => pick.group == group and codes.has(pick.code))
 }
 
 fn objects_to(pick: Pick, other: Pick) -> Bool {
