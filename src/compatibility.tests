@@ -1,6 +1,6 @@
 import ./catalog { Catalog }
 import ./decoding { decode }
-import ./sample { sample, sample_with }
+import ./sample { sample, sample_json, sample_with }
 
 fn refusal_of(code: Str, catalog: Catalog) -> Text {
   check_compatible(decode(catalog, code)) catch refusal { return refusal.message() }
@@ -54,4 +54,10 @@ test "a percentage charge can't be chosen twice" {
   expect refusal_of("RC5-C1A-XXXX-0" + each("00", "B0", "0B"), catalog) == "accepted"
   expect refusal_of("RC5-C1A-XXXX-0BB", catalog)
     == `position 15: "48-hour burn-in" can't be combined with "48-hour burn-in" at position 16`
+}
+
+test "an option that charges 0% can be chosen twice" {
+  twice = sample_json.replace(`"testing",`, `"testing", "repeat": 2,`)
+  catalog = Catalog.read(twice.replace(`"Standard test"`, `"Standard test", "charge_percent": 0`))
+  expect refusal_of("RC5-C1A-XXXX-000", catalog) == "accepted"
 }
