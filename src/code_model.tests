@@ -1,5 +1,6 @@
 // Compares how codes are read and refused, on generated catalogs, with a model that looks at one
 // character at a time. The codes are mistyped on purpose.
+import ./amounts { Percent }
 import ./catalog { Catalog, Draft, Group, Option, Part }
 import ./quoting { Terms, quote }
 import ./refusal { Refusal, Span }
@@ -15,11 +16,18 @@ table Prefix | text: Str {
   long       | "Rb-"
 }
 
+// These sit on both sides of the line between a charge and none.
+table Charge | percent: Percent {
+  nothing    | 0
+  least      | 0.0001
+  usual      | 5
+}
+
 type Rule =
   | plain
   | only_with(GroupAt, Letter)
   | not_with(GroupAt, Letter)
-  | charge
+  | charge(Charge)
   | requires_plug
   | includes_plug
   | bans_plug
@@ -53,7 +61,7 @@ fn catalog_of(shapes: [Shape]) -> Catalog {
         :plain => {}
         :only_with(group, other) => option.only_with["{group}"] = [shapes[group].code(other)]
         :not_with(group, other) => option.not_with["{group}"] = [shapes[group].code(other)]
-        :charge => option.charge_percent = 5
+        :charge(charge) => option.charge_percent = charge.percent
         :requires_plug => option.requires["plug"] = 1
         :includes_plug => option.includes["plug"] = 1
         :bans_plug => option.rules_out = ["plug"]
@@ -141,7 +149,7 @@ fn check_rules(shapes: [Shape], chosen: [Chosen]) fails Refusal {
     for other in others {
       clashes = match one.rule(shapes) {
         :not_with(group, letter) => other.group == group and other.letter == letter
-        :charge => other.name() == one.name()
+        :charge(charge) => charge != :nothing and other.name() == one.name()
         :bans_plug => other.rule(shapes) is :requires_plug | :includes_plug
         else => false
       }

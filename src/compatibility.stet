@@ -23,7 +23,14 @@ spec fn tolerates(pick: Pick, other: Pick) -> Bool {
     and (every id in pick.option.rules_out {
       not other.option.requires.has(id) and not other.option.includes.has(id)
     })
-    and (pick.option.charge_percent is none or pick.group != other.group or pick.code != other.code)
+    and not would_pay_twice(pick, other)
+}
+
+spec fn would_pay_twice(pick: Pick, other: Pick) -> Bool {
+  pick.group == other.group
+    and pick.code == other.code
+    and pick.option.charge_percent is some(percent)
+    and percent > 0
 }
 
 // The refusal points at the leftmost option whose own rule is broken, and names that rule.
