@@ -20,7 +20,7 @@ SPEC.md is a brief, so these were decided here. The owner may want another answe
 ## Other rules
 - A code has to match the catalog exactly, in its case and its separators. Nothing is trimmed.
 - Of several faults in a code, the leftmost unknown one is reported, and incompatibilities only after that.
-- An option with a percentage charge can be chosen only once in a code.
+- An option with a percentage charge above 0% can be chosen only once in a code.
 - The racks that are added are all of one model, and so are the supplies. The pair with the lowest list price wins, and a tie goes to the models that the catalog lists first.
 - Modules are placed widest first, each in the first rack with room. Where some are three or more slots wide, a cleverer packing might save a rack, or avoid a refusal if no rack may be added.
 - If a module can't be housed or powered by anything that may be added, the code is refused at the rightmost option that brings that module or draws power. An option counts even if its part came included with another.

@@ -95,8 +95,9 @@ fn objects_to(pick: Pick, other: Pick) -> Bool {
   brings_banned_part = pick.option.rules_out.any(id => other.option.brings(id))
 
   // A percentage charge covers all the hardware, so a second one would pay for the same work again.
-  repeats_charge =
-    pick.option.charge_percent is not none and pick.group == other.group and pick.code == other.code
+  repeats_charge = (pick.option.charge_percent else 0) > 0
+    and pick.group == other.group
+    and pick.code == other.code
 
   is_excluded or brings_banned_part or repeats_charge
 }
