@@ -76,6 +76,13 @@ test "a supply that no rack would hold is blamed on the last option that draws p
     .starts_with(`position 5-6: there's no room for "40 W supply, 24 V DC"`)
 }
 
+test "a module that no rack would hold is blamed, even if some supply wouldn't fit either" {
+  wide_module = sample_json.replace(`2, "watts": 12`, `10, "watts": 12`)
+  catalog = Catalog.read(wide_module.replace(`2, "watts": 75`, `12, "watts": 75`))
+  expect added_for("RC5-C2A-MDDD-00", catalog)[0]
+    .starts_with(`position 9: there's no room for "Two-axis motion"`)
+}
+
 test "a model whose price wouldn't fit in 64 bits loses to one whose price does" {
   largest = "92233720368547758.07"
   expect added_for("RC5-C2A-DDMR-00", sample_with("160.00", largest))[0].starts_with("1 RACK-9")
