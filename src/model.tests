@@ -19,10 +19,11 @@ table Id   | kind: PartKind {
 }
 
 type Small = Int where 1 <= it <= 3
+type Bulk = Int where 0 <= it <= 4  // A supply may take no slot, or more than any module.
 type Number = Int where 0 <= it <= 999
 type Whole = Int where 0 <= it <= 100
 
-data Stats { cents: Number, size: Small, power: Small, grams: Number }
+data Stats { cents: Number, size: Small, bulk: Bulk, power: Small, grams: Number }
 data Choice { cents: Number, percent: Whole?, requires: [(Id, Small)?; 2], includes: (Id, Small)? }
 
 // Each choice is the only option of its own one-character group. A fifth bans a part.
@@ -44,7 +45,7 @@ fn World.slots(self, id: Id) -> Int {
   match id.kind {
     :module => @of(id).size
     :rack => 2 * @of(id).size + @of(id).power - 2
-    :supply => @of(id).size - 1
+    :supply => @of(id).bulk
     :accessory => 0
   }
 }
@@ -109,7 +110,7 @@ fn World.catalog(self) -> Catalog {
 // The index of the first unit that finds no room, if there is one.
 fn World.homeless(self, ids: [Id]) -> Int? {
   var free = ids.filter(id => id.kind == :rack).map(id => @slots(id))
-  for width in reverse 1..=3 {
+  for width in reverse 1..=4 {
     for at, id in ids {
       if id.kind == :rack or @slots(id) != width { continue }
       free[free.find_where(slots => slots >= width) else return at] -= width
@@ -143,6 +144,22 @@ fn World.last_to_bring(self, matters: fn(Id) -> Bool) -> Span {
   span_at(@positions(choice => choice.brings().any(matters)).last() else panic("one brings it"))
 }
 
+// Each way to house the units, as the racks that it adds.
+fn World.housings(self, ids: [Id]) -> List<List<Id>> {
+  var ways = List<List<Id>>()
+  if @homeless(ids) is none { ways.push([]) }
+  for rack in @addable(:rack) {
+    var added = List<Id>()
+    for _ in ids {
+      if @homeless(ids + added) is not none { added.push(rack) }
+    }
+
+    if @homeless(ids + added) is none { ways.push(added) }
+  }
+
+  ways
+}
+
 // The cheapest racks and supplies to add.
 fn World.additions(self, ids: [Id]) -> List<Id> fails Refusal {
   var powered: List<List<Id>> = [[]]
@@ -159,24 +176,14 @@ fn World.additions(self, ids: [Id]) -> List<Id> fails Refusal {
     fail Refusal { at: @last_to_bring(id => @draws(id)), reason }
   }
 
-  var ways = List<List<Id>>()
-  for supplies in powered {
-    if @homeless(ids + supplies) is none { ways.push(supplies) }
-    for rack in @addable(:rack) {
-      var added = copy supplies
-      for _ in ids + supplies {
-        if @homeless(ids + added) is not none { added.insert(0, rack) }
-      }
-
-      if @homeless(ids + added) is none { ways.push(added) }
-    }
-  }
-
+  ways = powered.flat_map(supplies => @housings(ids + supplies).map(racks => racks + supplies))
   ways.min_by(way => way.sum(id => @of(id).cents)) else {
-    at = @homeless(ids + last_tried) else panic("they didn't fit")
-    part = (ids + last_tried)[at]
-    blamed = @last_to_bring(id => if at < ids.size { id == part } else { @draws(id) })
-    fail Refusal { at: blamed, reason: :no_rack(part.name) }
+    if @housings(ids).is_empty() {
+      part = ids[@homeless(ids) else panic("they didn't fit")]
+      fail Refusal { at: @last_to_bring(id => id == part), reason: :no_rack(part.name) }
+    }
+
+    fail Refusal { at: @last_to_bring(id => @draws(id)), reason: :no_rack(last_tried[0].name) }
   }
 }
 
@@ -258,7 +265,7 @@ fn World.terms(self) -> Terms {
   }
 }
 
-test "a quote agrees with the model, line by line" (world: World) {
+fn expect_agreement(world: World) {
   delivered = world.delivered() catch expected {
     _ = quote(world.catalog(), "xxxxx", world.terms()) catch Refusal(refusal) {
       expect refusal == expected
@@ -315,6 +322,15 @@ test "a quote agrees with the model, line by line" (world: World) {
     positions = positions_of(delivered, id => world.of(id).grams > 0)
     expect priced.surcharges == [line("Copper surcharge", basis, copper, positions)]
   }
+}
+
+test "a quote agrees with the model, line by line" (world: World) { expect_agreement(world) }
+
+// Most worlds have room for everything. Here only a rack that an option brings has a second slot.
+test "a lack of room is refused as in the model" (world: World) {
+  var cramped = World { ..world, banned: none, never_added: [Id.rack_b, none] }
+  cramped.stats[Int(Id.rack_a)] = Stats { ..world.of(:rack_a), size: 1, power: 1 }
+  expect_agreement(cramped)
 }
 
 fn printed_rows(lines: [Line], total_name: Str, total: Money) -> List<Text> {

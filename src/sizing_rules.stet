@@ -101,7 +101,19 @@ spec fn has_wide_rack(items: [Item], catalog: Catalog, picks: [Pick]) -> Bool {
   }
 }
 
-// The refusal points at the rightmost option that brings the part with no room, or draws power.
+// No item is too wide for all of the options' own racks and all those that may be added.
+spec fn each_has_a_rack(items: [Item], catalog: Catalog, picks: [Pick]) -> Bool {
+  every item in items {
+    not uses_one(item.part, :rack)
+      or (any own in items { own.part.kind == :rack and item.part.slots <= own.part.slots })
+      or any id, rack in catalog.parts {
+        rack.kind == :rack and is_addable(id, rack, picks) and item.part.slots <= rack.slots
+      }
+  }
+}
+
+// The refusal points at the rightmost option that brings the part with no room, or draws power. A
+// supply never takes the blame for an ordered part that no rack would hold.
 pub spec fn is_shortage(refusal: Refusal, items: [Item], catalog: Catalog, picks: [Pick]) -> Bool {
   blames_power =
     not is_powered(items) and is_last(refusal.at, picks, option => draws_power(option, catalog))
@@ -109,8 +121,8 @@ pub spec fn is_shortage(refusal: Refusal, items: [Item], catalog: Catalog, picks
   match refusal.reason {
     :no_supply(lacking) =>
       blames_power and lacking.units == power_lacking(items) and offers_no_supply(catalog, picks)
-    :no_rack(name) =>
-      blames_item(refusal.at, name, items, picks) or (blames_power and names_supply(name, catalog))
+    :no_rack(name) => blames_item(refusal.at, name, items, picks)
+      or (blames_power and names_supply(name, catalog) and each_has_a_rack(items, catalog, picks))
     else => false
   }
 }
