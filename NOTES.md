@@ -23,6 +23,6 @@ SPEC.md is a brief, so these were decided here. The owner may want another answe
 - An option with a percentage charge above 0% can be chosen only once in a code.
 - The racks that are added are all of one model, and so are the supplies. The pair with the lowest list price wins, and a tie goes to the models that the catalog lists first.
 - Modules are placed widest first, each in the first rack with room. Where some are three or more slots wide, a cleverer packing might save a rack, or avoid a refusal if no rack may be added.
-- If a module can't be housed or powered by anything that may be added, the code is refused at the rightmost option that brings that module or draws power. An option counts even if its part came included with another.
+- If an ordered part can't be housed, the code is refused at the rightmost option that brings it. If no supply may be added, or only the supplies leave no room, it's refused at the rightmost option that draws power. An option counts even if its part came included with another.
 - Each charge, each discount and the surcharge is rounded once, to the cent, with halves going up.
 - A quote whose numbers don't fit in 64 bits is refused. A rack or supply whose price wouldn't fit just loses to one whose price does.

@@ -7,7 +7,7 @@ import ./decoding { Pick }
 import ./items { Item, causes_where, have_causes, is_cause_of }
 import ./layout {
   Additions, NoRoom, arrange, arrange_with_spares, has_no_added_rack, houses, houses_either_way,
-  wastes_no_rack,
+  housed_item_has_rack, wastes_no_rack,
 }
 import ./refusal { Reason, Refusal, Span, in_order }
 
@@ -23,30 +23,20 @@ pub fn additions_for(catalog: Catalog, picks: [Pick], items: [Item]) -> Addition
   claim if succeeds and is_powered(items) { are_racks(result.items) }
 
   proof someone_draws_power(items, catalog, picks)
-  var cheapest: Additions? = none, homeless: Item? = none
+  var cheapest: Additions? = none
   choices = supply_choices(catalog, picks, items)
   for tried, supplies in choices {
     invariant if cheapest is none {
       every i in 0..tried { not has_wide_rack(items + choices[i], catalog, picks) }
     }
 
-    invariant tried == 0 or cheapest is not none or homeless is not none
-    invariant if homeless is some(item) {
-      uses_one(item.part, :rack)
-        and (items.has(item)
-          or (not is_powered(items)
-            and item.source == :added
-            and item.part.kind == :supply
-            and catalog.parts.get(item.id) == item.part))
+    invariant if cheapest is none and tried > 0 and is_powered(items) {
+      cheapest_racks(catalog, picks, items) fails NoRoom(_)
     }
 
     invariant if cheapest is some(best) { completes(best, items, catalog, picks) }
 
-    racks = cheapest_racks(catalog, picks, items + supplies) catch NoRoom(no_room) {
-      homeless = no_room.item
-      continue
-    }
-
+    racks = cheapest_racks(catalog, picks, items + supplies) catch NoRoom(_) { continue }
     proof houses_either_way(racks.layout, items, supplies, racks.items)
     proof racks_leave_power_alone(items, racks.items, supplies)
     proof additions_bring_no_causes(catalog, picks, items, racks.items, supplies)
@@ -55,16 +45,15 @@ pub fn additions_for(catalog: Catalog, picks: [Pick], items: [Item]) -> Addition
   }
 
   cheapest else {
-    item = homeless else panic("there's always a choice of supplies to try")
-
-    // No option brings a supply that's added, so that's blamed on the power that's drawn.
-    at = if item.source == :added {
-      last_to_draw_power(catalog, picks)
-    } else {
-      rightmost(picks, option => option.brings(item.id))
+    // A supply is only to blame if there's room for everything that was ordered.
+    without_supplies = cheapest_racks(catalog, picks, items) catch NoRoom(no_room) {
+      at = rightmost(picks, option => option.brings(no_room.item.id))
+      fail Refusal { at, reason: :no_rack(no_room.item.part.name) }
     }
 
-    fail Refusal { at, reason: :no_rack(item.part.name) }
+    proof housed_items_have_racks(without_supplies, items, catalog, picks)
+    supply = choices.last()?.first() else panic("power is lacking, or that would have done")
+    fail Refusal { at: last_to_draw_power(catalog, picks), reason: :no_rack(supply.part.name) }
   }
 }
 

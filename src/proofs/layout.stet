@@ -16,3 +16,17 @@ proof fn bay_is_among(layout: [Bay], items: [Item], bay: Bay) {
 pub proof fn houses_either_way(layout: [Bay], a: [Item], b: [Item], c: [Item]) {
   claim if houses(layout, a + b + c) { houses(layout, a + (c + b)) }
 }
+
+pub proof fn housed_item_has_rack(layout: [Bay], items: [Item], item: Item) {
+  require houses(layout, items) and items.has(item) and item.part.slots_taken() > 0
+  claim any rack in items {
+    rack.part.kind == :rack and item.part.slots <= rack.part.slots
+  }
+
+  prove modules_in(layout, item.id, item.part.slots) > 0
+
+  if layout.first_where(bay => modules_per_rack(bay, item.id, item.part.slots) > 0) is some(bay) {
+    prove item.part.slots <= bay.slots
+    bay_is_among(layout, items, bay)
+  }
+}

@@ -23,3 +23,18 @@ proof fn someone_draws_power(items: [Item], catalog: Catalog, picks: [Pick]) {
   require are_ordered(items, catalog, picks)
   claim is_powered(items) or any pick in picks { draws_power(pick.option, catalog) }
 }
+
+proof fn housed_items_have_racks(racks: Additions, items: [Item], catalog: Catalog, picks: [Pick]) {
+  require is_fair_housing(racks, items, catalog, picks)
+  claim each_has_a_rack(items, catalog, picks)
+
+  prove every item in items {
+    not uses_one(item.part, :rack) or any rack in items + racks.items {
+      rack.part.kind == :rack and item.part.slots <= rack.part.slots
+    }
+  } by {
+    if uses_one(item.part, :rack) {
+      housed_item_has_rack(racks.layout, items + racks.items, item)
+    }
+  }
+}
