@@ -79,12 +79,12 @@ pub spec fn has_part(option: Option, id: Str) -> Bool {
 pub data InvalidCatalog { message: Text }
 
 // A misspelled field is refused, since skipping it could drop a requirement from every quote.
-pub fn Catalog.read(source: [u8]) -> Catalog {
+pub fn Catalog.read(source: [u8]) -> Catalog fails InvalidCatalog {
   draft = json.decode_strict<Draft>(source) catch e { fail InvalidCatalog { message: "{e}" } }
   Catalog.new(draft)
 }
 
-pub fn Catalog.new(take draft: Draft) -> Catalog {
+pub fn Catalog.new(take draft: Draft) -> Catalog fails InvalidCatalog {
   claim if succeeds { says_the_same(result, old draft) }
 
   if draft.groups.is_empty() { fail InvalidCatalog { message: "there are no groups" } }

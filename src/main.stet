@@ -2,11 +2,8 @@
 // arguments or the catalog are wrong, and with 3 if the quote can't be written.
 import cli
 import io
+import ordercode { Catalog, PricePerKg, Refusal, Terms, TooLarge, quote }
 import system
-import ./amounts { PricePerKg, TooLarge }
-import ./catalog { Catalog }
-import ./quoting { Terms, quote }
-import ./refusal { Refusal }
 import ./report { quote_text, refusal_text }
 
 // Prices a controller's order code.

@@ -1,4 +1,4 @@
-// The library's way in: `quote` prices an order code.
+// Prices an order code.
 import ./amounts { Price, PricePerKg, TooLarge, add }
 import ./catalog { Catalog, Discount }
 import ./configuration { Configuration, configure }
