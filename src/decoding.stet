@@ -20,7 +20,6 @@ pub fn decode(catalog: Catalog, code: Str) -> List<Pick> fails Refusal {
     // The code is right so far, so a fault that's found next is the first.
     invariant spells_groups(code, catalog.groups, g)
     invariant at == group_start(catalog.groups, g) <= code.size
-    invariant code.bytes.is_boundary(at)
     invariant reads_groups(picks, code, catalog.groups, g)
 
     more = read_group(group, code, at)

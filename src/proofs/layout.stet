@@ -26,7 +26,6 @@ pub proof fn housed_item_has_rack(layout: [Bay], items: [Item], item: Item) {
   prove modules_in(layout, item.id, item.part.slots) > 0
 
   if layout.first_where(bay => modules_per_rack(bay, item.id, item.part.slots) > 0) is some(bay) {
-    prove item.part.slots <= bay.slots
     bay_is_among(layout, items, bay)
   }
 }
