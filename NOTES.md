@@ -5,11 +5,6 @@ SPEC.md is a brief, so these were decided here. The owner may want another answe
 
 - **Must the tightest packing be found?** No. Modules are placed widest first, each in the first rack with room, and the options' own racks go in the catalog's order. That can fall short once a module is three or more slots wide. A kit with a 4-slot and a 3-slot rack, and modules of 3, 2 and 2 slots, is charged a third rack if the catalog lists the 4-slot one first, or is refused if no rack may be added. An exact search would mend that, but could be very slow on a large order.
 - **May the added racks, or supplies, be of several models?** No. In the example, RC5-C2A-MMMM-00 gets three 4-slot racks for 480.00, where a 9-slot and a 4-slot one would cost 450.00. And a code is refused if only a mix of supplies would fit its racks.
-- **Does an included part carry the copper surcharge?** Yes, once. Its price is in its option's, but its metal is delivered like any other.
-- **Can one option's included part meet another option's requirement?** Yes, since otherwise it would be charged again. An option that uses the part itself lists it under both `includes` and `requires`. If the catalog forgets that, an input pack and an input option together deliver one module and not two, with no warning, and no line names the second option.
-- **Do percentage charges compound?** No. Each is a share of the hardware total alone. Discounts do compound, and they cover the charges too.
-- **Is power counted for each rack?** No. All supplies feed one bus for the whole controller, with no reserve, so a rack may have no supply in it. To keep a reserve, list a supply at its derated output.
-- **Is there a credit when copper is below the catalog's base price?** No. The surcharge is then zero.
 
 ## Rules that must always hold
 1. Every module that I'm quoted has a place in a rack that I'm quoted, and the supplies cover all the power that's drawn.
@@ -22,6 +17,11 @@ SPEC.md is a brief, so these were decided here. The owner may want another answe
 ## Other rules
 - A code has to match the catalog exactly, in its case and its separators. Nothing is trimmed.
 - Of several faults in a code, the leftmost unknown one is reported, and incompatibilities only after that.
+- One option's included part meets another option's requirement.
+- An included part carries the copper surcharge, once.
+- There's no credit for copper below the catalog's base price. The surcharge is then zero.
+- Percentage charges don't compound: each is a share of the hardware total alone. Discounts do, and they cover the charges too.
+- The supplies feed one bus for the whole controller, with no reserve, so a rack may have no supply in it.
 - An option with a percentage charge above 0% can be chosen only once in a code.
 - Of the models of rack and supply that may be added, the pair with the lowest list price wins, and a tie goes to the models that the catalog lists first.
 - If an ordered part can't be housed, the code is refused at the rightmost option that brings it. If no supply may be added, or only the supplies leave no room, it's refused at the rightmost option that draws power. An option counts even if its part came included with another.
