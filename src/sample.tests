@@ -1,5 +1,6 @@
-// The example catalog, for the other tests.
-import ./catalog { Catalog }
+// The example catalog, and a way to build small ones, for the other tests.
+import ./amounts { Count, Price, Quantity, Watts }
+import ./catalog { Catalog, Draft, Group, Option, Part }
 
 pub const sample_json: Str = embed "../examples/catalog.json"
 
@@ -11,4 +12,39 @@ pub fn sample() -> Catalog {
 pub fn sample_with(from: Str, to: Str) -> Catalog {
   expect sample_json.contains(from)
   Catalog.read(sample_json.replace(from, to))
+}
+
+// These parts are named by their sizes, as in R4, M2 and S75.
+pub fn rack(slots: Count, price: Price) -> Part {
+  Part { name: "R{slots}", kind: :rack, price, slots }
+}
+
+pub fn module_of(slots: Count, watts: Watts = 0) -> Part {
+  Part { name: "M{slots}", kind: :module, price: 10, slots, watts }
+}
+
+pub fn supply(watts: Watts, slots: Count, price: Price) -> Part {
+  Part { name: "S{watts.text().without_trailing_zeros()}", kind: :supply, price, slots, watts }
+}
+
+pub fn never_added(part: Part) -> Part { Part { ..part, added_as_needed: false } }
+
+pub fn including(parts: [(Text, Quantity)]) -> Option {
+  Option { name: "Kit", includes: Map.of(parts, entry => entry) }
+}
+
+pub fn requiring(parts: [(Text, Quantity)]) -> Option {
+  Option { name: "Modules", requires: Map.of(parts, entry => entry) }
+}
+
+// Each part's id is its name. The catalog's only code has a letter for each option, as in ABC.
+pub fn catalog_of(parts: [Part], options: [Option]) -> Catalog {
+  var groups = List<Group>()
+  for at, option in options {
+    letter: Text = "ABC"[at..at + 1]
+    groups.push(Group { name: letter, options: Map.of_pairs([(letter, option)]) })
+  }
+
+  by_id = Map.of(parts, part => (part.name, part))
+  Catalog.new(Draft { currency: "EUR", copper_base_per_kg: 1.50, parts: by_id, groups })
 }
