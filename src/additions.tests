@@ -1,4 +1,6 @@
 // Tests which racks and supplies a quote adds, and where the modules sit.
+import random
+import ./amounts { Quantity }
 import ./catalog { Catalog, Option, Part }
 import ./quoting { Quote, Terms, quote }
 import ./refusal { Refusal, Span }
@@ -43,4 +45,28 @@ test "the power is blamed if the ordered parts alone would just fit" {
     at: Span { start: 1, end: 2 },
     reason: :no_rack("S30"),
   }
+}
+
+// The modules are cut from the racks' own slots, so they're known to fit.
+test "modules that the options' own racks could hold are never charged a rack" (seed: u64) {
+  var rng = random.new(seed)
+  var parts = [1, 2, 3, 4].map(slots => module_of(slots))
+  var racks = List<(Text, Quantity)>(), modules = Map<Text, Int>()
+  for slots in rng.sample([2, 3, 4, 5, 6, 7, 9], 1 + rng.below(3)) {
+    count = 1 + rng.below(2)
+    parts.push(Part { ..rack(slots, 100), added_as_needed: rng.chance(0.5) })
+    racks.push(("R{slots}", count))
+    for _ in 0..count {
+      var free = slots
+      while free > 0 {
+        width = min(2 + rng.below(3), free)
+        modules.increment("M{width}")
+        free -= width
+      }
+    }
+  }
+
+  rng.shuffle(edit parts)
+  required = requiring(modules.map((id, count) => (id, Quantity(count))))
+  expect quoted(parts, [including(racks), required]).added().is_empty()
 }
