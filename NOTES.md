@@ -3,7 +3,6 @@
 ## Open questions
 SPEC.md is a brief, so these were decided here. The owner may want another answer.
 
-- **Must the tightest packing be found?** No. Modules are placed widest first, each in the first rack with room, and the options' own racks go in the catalog's order. That can fall short once a module is three or more slots wide. A kit with a 4-slot and a 3-slot rack, and modules of 3, 2 and 2 slots, is charged a third rack if the catalog lists the 4-slot one first, or is refused if no rack may be added. An exact search would mend that, but could be very slow on a large order.
 - **May the added racks, or supplies, be of several models?** No. In the example, RC5-C2A-MMMM-00 gets three 4-slot racks for 480.00, where a 9-slot and a 4-slot one would cost 450.00. And a code is refused if only a mix of supplies would fit its racks.
 
 ## Rules that must always hold

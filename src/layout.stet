@@ -23,8 +23,12 @@ pub type Bay {
 
 pub data NoRoom { item: Item }
 
-// The widest modules go first, each into the first rack with room.
-pub fn arrange(items: [Item]) -> List<Bay> fails NoRoom {
+// Any `count` modules that take `slots` slots each.
+pub data Batch { slots: Count, count: Count }
+
+// Each module goes into the first rack with room. Those in the batches go first, in that order, and
+// then the rest, widest first. Batches that list each rack's modules in turn give that very layout.
+pub fn arrange(items: [Item], batches: [Batch] = []) -> List<Bay> fails NoRoom {
   claim if succeeds { houses(result, items) and is_first_fit(result) }
   claim if fails no_room {
     items.has(no_room.item) and no_room.item.part.slots_taken() > 0
@@ -47,22 +51,43 @@ pub fn arrange(items: [Item]) -> List<Bay> fails NoRoom {
   }
 
   var layout = empty_racks(items)
-  widest_first = items.sorted_by(item => -item.part.slots)
-  for at, item in widest_first {
+  queue = in_turn(items, batches)
+  for at, item in queue {
     invariant every id: Text, slots: Int, source: Source {
       racks_in(layout, id, slots, source) == racks_among(items, id, slots, source)
-        and modules_in(layout, id, slots) == modules_among(widest_first[..at], id, slots)
+        and modules_in(layout, id, slots) == modules_among(queue[..at], id, slots)
     }
 
     invariant every width: Int {
-      racks_with_room(layout, width)
-        >= racks_as_wide(items, width) - module_count(widest_first[..at])
+      racks_with_room(layout, width) >= racks_as_wide(items, width) - module_count(queue[..at])
     }
 
     if item.part.slots_taken() > 0 { place(edit layout, item) }
   }
 
   layout
+}
+
+// An item is split up if a batch takes only some of its units.
+fn in_turn(items: [Item], batches: [Batch]) -> List<Item> {
+  var queue = List<Item>(), waiting = items.sorted_by(item => -item.part.slots)
+  for batch in batches {
+    var left = batch.count
+    while left > 0 {
+      at = waiting.find_where(item => item.part.slots_taken() == batch.slots) else break
+      quantity = min(left, waiting[at].quantity)
+      queue.push(Item { ..waiting[at], quantity })
+      if quantity == waiting[at].quantity {
+        _ = waiting.remove(at)
+      } else {
+        waiting[at].quantity -= quantity
+      }
+
+      left -= quantity
+    }
+  }
+
+  queue + waiting
 }
 
 // Some racks or supplies to add, and the layout of everything once they're there.

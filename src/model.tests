@@ -7,6 +7,7 @@ import ./quoting { Terms, quote }
 import ./refusal { Reason, Refusal, Span }
 import ./report { quote_text }
 import ./sample { sample }
+import ./ways { best_way, can_house }
 
 table Id   | kind: PartKind {
   cpu      | :module
@@ -160,6 +161,23 @@ fn World.housings(self, ids: [Id]) -> List<List<Id>> {
   ways
 }
 
+// The order is within README.md's limit. A world's parts are always few and narrow enough.
+fn World.is_ordinary(self, ids: [Id]) -> Bool {
+  ids.count(id => id.kind != :rack and @slots(id) > 0) <= 32
+    and @addable(:supply).all(supply => 8 * @watts(supply) >= @lacking(ids))
+}
+
+fn World.parts(self, ids: [Id]) -> List<Part> {
+  catalog = @catalog() catch e { panic("{e.message}") }
+  parts = catalog.parts.values()
+  ids.map(id => parts[Int(id)])
+}
+
+fn World.best_way(self, ids: [Id]) -> List<Id>? {
+  way = try best_way(@parts(ids), @parts(@addable(:rack) + @addable(:supply)))
+  way.filter_map(part => Id.from_name(part.name))
+}
+
 // The cheapest racks and supplies to add.
 fn World.additions(self, ids: [Id]) -> List<Id> fails Refusal {
   var powered: List<List<Id>> = [[]]
@@ -176,9 +194,11 @@ fn World.additions(self, ids: [Id]) -> List<Id> fails Refusal {
     fail Refusal { at: @last_to_bring(id => @draws(id)), reason }
   }
 
-  ways = powered.flat_map(supplies => @housings(ids + supplies).map(racks => racks + supplies))
+  is_exact = @is_ordinary(ids)
+  var ways = powered.flat_map(supplies => @housings(ids + supplies).map(racks => racks + supplies))
+  if is_exact and @best_way(ids) is some(best) { ways.insert(0, best) }
   ways.min_by(way => way.sum(id => @of(id).cents)) else {
-    if @housings(ids).is_empty() {
+    if @housings(ids).is_empty() and not (is_exact and can_house(@parts(ids))) {
       part = ids[@homeless(ids) else panic("they didn't fit")]
       fail Refusal { at: @last_to_bring(id => id == part), reason: :no_rack(part.name) }
     }

@@ -10,9 +10,12 @@ import ./layout {
   housed_item_has_rack, wastes_no_rack,
 }
 import ./refusal { Reason, Refusal, Span, in_order }
+import ./search {
+  best_plan, most_modules, most_rack_models, most_slots, most_supplies, most_supply_models,
+}
 
-// Returns the cheapest supplies of one model and racks of one model with which the items work. The
-// two are chosen together, since a cheap supply may take so many slots that it costs a rack.
+// Returns the cheapest racks and supplies with which the items work. The two are chosen together,
+// since a cheap supply may take so many slots that it costs a rack.
 pub fn additions_for(catalog: Catalog, picks: [Pick], items: [Item]) -> Additions {
   proved require are_ordered(items, catalog, picks) and have_causes(items)
   claim if succeeds { completes(result, items, catalog, picks) }
@@ -23,8 +26,69 @@ pub fn additions_for(catalog: Catalog, picks: [Pick], items: [Item]) -> Addition
   claim if succeeds and is_powered(items) { are_racks(result.items) }
 
   proof someone_draws_power(items, catalog, picks)
-  var cheapest: Additions? = none
   choices = supply_choices(catalog, picks, items)
+  quick = quick_additions(catalog, picks, items, choices)
+  offers = offers_for(catalog, picks)
+  is_exact = is_ordinary(items, offers, choices)
+  if is_exact and best_additions(items, offers, choices) is some(best) {
+    // If the quick rule has found the same parts, its layout stands.
+    if quick is some(same) and (same.items == best.items or is_cheaper(same, best)) { return same }
+    return best
+  }
+
+  quick else {
+    // A supply is only to blame if there's room for everything that was ordered.
+    if not is_exact or best_additions(items, offers, [[]]) is none {
+      without_supplies = cheapest_racks(catalog, picks, items) catch NoRoom(no_room) {
+        at = rightmost(picks, option => option.brings(no_room.item.id))
+        fail Refusal { at, reason: :no_rack(no_room.item.part.name) }
+      }
+
+      proof housed_items_have_racks(without_supplies, items, catalog, picks)
+    }
+
+    supply = choices.last()?.first() else panic("power is lacking, or that would have done")
+    fail Refusal { at: last_to_draw_power(catalog, picks), reason: :no_rack(supply.part.name) }
+  }
+}
+
+// One unit of each model that may be added, in the catalog's order, and with no causes yet.
+fn offers_for(catalog: Catalog, picks: [Pick]) -> List<Item> {
+  catalog.parts.filter_map((id, part) => {
+    if part.kind is not :rack | :supply or not may_add(id, part, picks) { return none }
+    Item { id, part, quantity: 1, source: :added, causes: [] }
+  })
+}
+
+// The order is small enough for the search. Each choice is enough supplies of one model.
+fn is_ordinary(items: [Item], offers: [Item], choices: [List<Item>]) -> Bool {
+  modules = items.filter(item => item.part.slots_taken() > 0)
+  modules.sum(item => i128(item.quantity)) <= most_modules
+    and modules.all(item => item.part.slots <= most_slots)
+    and offers.count(offer => offer.part.kind == :rack) <= most_rack_models
+    and choices.size <= most_supply_models
+    and choices.all(supplies => supplies.all(item => {
+      item.quantity <= most_supplies and item.part.slots <= most_slots
+    }))
+}
+
+// Carries out the search's plan, if it finds one.
+fn best_additions(items: [Item], offers: [Item], choices: [List<Item>]) -> Additions? {
+  plan = try best_plan(items, offers, choices)
+  supplies = choices[plan.choice]
+  layout = arrange(items + supplies, plan.batches) catch NoRoom(_) { return none }
+  Additions { items: supplies, layout }
+}
+
+// The rule for an order of any size: the cheapest supplies of one model and racks of one model,
+// when the widest modules are placed first.
+fn quick_additions(
+  catalog: Catalog,
+  picks: [Pick],
+  items: [Item],
+  choices: [List<Item>],
+) -> Additions? {
+  var cheapest: Additions? = none
   for tried, supplies in choices {
     invariant if cheapest is none {
       every i in 0..tried { not has_wide_rack(items + choices[i], catalog, picks) }
@@ -44,17 +108,7 @@ pub fn additions_for(catalog: Catalog, picks: [Pick], items: [Item]) -> Addition
     if is_cheaper(added, cheapest) { cheapest = added }
   }
 
-  cheapest else {
-    // A supply is only to blame if there's room for everything that was ordered.
-    without_supplies = cheapest_racks(catalog, picks, items) catch NoRoom(no_room) {
-      at = rightmost(picks, option => option.brings(no_room.item.id))
-      fail Refusal { at, reason: :no_rack(no_room.item.part.name) }
-    }
-
-    proof housed_items_have_racks(without_supplies, items, catalog, picks)
-    supply = choices.last()?.first() else panic("power is lacking, or that would have done")
-    fail Refusal { at: last_to_draw_power(catalog, picks), reason: :no_rack(supply.part.name) }
-  }
+  cheapest
 }
 
 // Each choice is enough of one model. If no power is lacking, the only choice is to add nothing.

@@ -1,0 +1,157 @@
+// Searches for the best way to house an ordinary order. It only proposes a plan, which sizing and
+// layout then carry out, so that no slip here could overfill a rack.
+//
+// Racks are filled one at a time. All that matters to the later ones is how many modules of each
+// width are still waiting, so of the ways that leave the same load, only the best is kept.
+import ./amounts { Count }
+import ./items { Item }
+import ./layout { Batch }
+
+// These limits keep the search well under a second.
+pub const most_modules = 32
+pub const most_supplies = 8
+pub const most_slots = 4
+pub const most_rack_models = 6
+pub const most_supply_models = 4
+
+type Few = Int where 0 <= it <= most_modules + most_supplies
+
+// How many modules and supplies there are of one, two, three and four slots.
+data Load { singles: Few = 0, doubles: Few = 0, triples: Few = 0, quads: Few = 0 }
+
+// Some added parts. Of two ways, the one that's less wins. `parts` has each unit's position among
+// the offers, in order, so the lesser list has more of the first part in which they differ.
+type Way { cents: i128 = 0, supplies: Size = 0, parts: List<Size> = [] }
+
+Way is Ordered
+
+// A way that began with one choice of supplies, and what it has put in each rack so far.
+data Attempt { way: Way, choice: Size, fills: List<Load> }
+
+// The best attempt that leaves each load waiting.
+type Attempts = Map<Load, Attempt>
+
+// Which choice of supplies to add, and in what order to place the modules.
+pub data Plan { choice: Size, batches: List<Batch> }
+
+// `offers` has the models that may be added, in the catalog's order, and each of the `choices` has
+// enough supplies from among them. Returns none if there's no way to house any choice.
+pub fn best_plan(items: [Item], offers: [Item], choices: [List<Item>]) -> Plan? {
+  var attempts = Attempts()
+  for choice, supplies in choices {
+    load = load_of(items + supplies) else continue
+    keep_if_best(edit attempts, load, Attempt { way: way_of(supplies, offers), choice, fills: [] })
+  }
+
+  for item in items {
+    if item.part.kind == :rack { fill_own_racks(edit attempts, item) }
+  }
+
+  best = try attempts.get(Load {})
+  Plan { choice: best.choice, batches: best.fills.flat_map(fill => fill.batches()) }
+}
+
+// Returns none if the items are beyond the limits.
+fn load_of(items: [Item]) -> Load? {
+  var load = Load {}
+  for item in items {
+    if item.part.slots_taken() == 0 { continue }
+    count = try Few.of(item.quantity)
+    match item.part.slots {
+      1 => load.singles = try Few.of(load.singles + count)
+      2 => load.doubles = try Few.of(load.doubles + count)
+      3 => load.triples = try Few.of(load.triples + count)
+      4 => load.quads = try Few.of(load.quads + count)
+      else => return none
+    }
+  }
+
+  load
+}
+
+fn way_of(supplies: [Item], offers: [Item]) -> Way {
+  var way = Way {}
+  for position, offer in offers {
+    units = supplies.first_where(item => item.id == offer.id)?.quantity else continue
+    for _ in 0..units { way.add(offer, position) }
+  }
+
+  way
+}
+
+fn Way.add(edit self, offer: Item, position: Size) {
+  @cents += offer.part.price.units
+  @supplies += 1
+  @parts.push(position)
+  @parts.sort()
+}
+
+fn keep_if_best(edit attempts: Attempts, load: Load, take attempt: Attempt) {
+  if is_best(attempts, load, attempt.way) { attempts[load] = attempt }
+}
+
+fn is_best(attempts: Attempts, load: Load, way: Way) -> Bool {
+  known = attempts.get(load) else return true
+  way < known.way
+}
+
+// It stops once more racks would stay empty, so a huge quantity takes no longer.
+fn fill_own_racks(edit attempts: Attempts, racks: Item) {
+  for _ in 0..racks.quantity {
+    if not attempts.any((load, _) => load.has_one_within(racks.part.slots)) { return }
+    attempts = after_rack(attempts, racks.part.slots)
+  }
+}
+
+// Carries each attempt on, with every fill of one more rack.
+fn after_rack(attempts: Attempts, slots: Count) -> Attempts {
+  var next = Attempts()
+  for load, attempt in attempts {
+    load.for_each_fill(slots, (fill, rest) => {
+      if is_best(next, rest, attempt.way) {
+        next[rest] = Attempt { ..attempt, fills: attempt.fills + [fill] }
+      }
+    })
+  }
+
+  next
+}
+
+// Visits each fill of a rack that's worth trying, with the load that it leaves.
+fn Load.for_each_fill(self, slots: Count, visit: fn(Load, Load)) {
+  for quads in reverse 0..=min(@quads, slots / 4) {
+    after_quads = slots - 4 * quads
+    for triples in reverse 0..=min(@triples, after_quads / 3) {
+      // It's never worse to take a double than singles, which could swap places with it.
+      after_triples = after_quads - 3 * triples
+      doubles = min(@doubles, after_triples / 2)
+      singles = min(@singles, after_triples - 2 * doubles)
+      rest = Load {
+        singles: @singles - singles,
+        doubles: @doubles - doubles,
+        triples: @triples - triples,
+        quads: @quads - quads,
+      }
+
+      // Nor is it ever better to leave a module waiting that there's room for.
+      if rest.has_one_within(after_triples - 2 * doubles - singles) { continue }
+      visit(Load { singles, doubles, triples, quads }, rest)
+    }
+  }
+}
+
+fn Load.has_one_within(self, slots: Count) -> Bool {
+  (slots >= 1 and @singles > 0)
+    or (slots >= 2 and @doubles > 0)
+    or (slots >= 3 and @triples > 0)
+    or (slots >= 4 and @quads > 0)
+}
+
+fn Load.batches(self) -> List<Batch> {
+  [
+    Batch { slots: 4, count: @quads },
+    Batch { slots: 3, count: @triples },
+    Batch { slots: 2, count: @doubles },
+    Batch { slots: 1, count: @singles },
+  ]
+}

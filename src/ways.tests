@@ -1,0 +1,46 @@
+// A slow model of the rule for added racks and supplies. It tries every way, one unit at a time.
+import ./catalog { Part }
+
+// The units to add. `offered` has the models that may be added, in the catalog's order.
+pub fn best_way(ordered: [Part], offered: [Part]) -> List<Part>? {
+  ways = powerings(ordered, offered.filter(part => part.kind == :supply))
+    .filter(supplies => can_house(ordered + supplies))
+  ways.min_by(
+    way => (
+      way.sum(part => part.price.units),
+      way.size,
+      offered.map(model => -way.count(part => part == model)),
+    )
+  )
+}
+
+// Each way to add supplies of one model until no power is lacking.
+fn powerings(units: [Part], supplies: [Part]) -> List<List<Part>> {
+  lacking =
+    units.sum(part => if part.kind == :supply { -part.watts.units } else { part.watts.units })
+  if lacking <= 0 { return [[]] }
+  supplies.map(supply => List.filled(lacking.ceil_div(supply.watts.units), supply))
+}
+
+// The racks among the units have room for the others.
+pub fn can_house(units: [Part]) -> Bool {
+  racks = units.filter(part => part.kind == :rack).map(part => part.slots)
+  widths = units.filter(part => part.kind != :rack and part.slots > 0).map(part => part.slots)
+  var dead_ends = Set<List<Int>>()
+  fits(racks.sorted(), widths.sorted().reversed(), edit dead_ends)
+}
+
+// Tries the first module in each rack. `free` has each rack's free slots.
+fn fits(free: List<Int>, widths: [Int], edit dead_ends: Set<List<Int>>) -> Bool {
+  width = widths.first() else return true
+  if free.sum() < widths.sum() or dead_ends.has(free) { return false }
+  for at, slots in free {
+    if slots < width or free[..at].has(slots) { continue }
+    var after = copy free
+    after[at] -= width
+    if fits(after.sorted(), widths[1..], edit dead_ends) { return true }
+  }
+
+  dead_ends.add(free)
+  false
+}
