@@ -4,7 +4,7 @@ import ./amounts { Quantity }
 import ./catalog { Catalog, Option, Part }
 import ./quoting { Quote, Terms, quote }
 import ./refusal { Refusal, Span }
-import ./sample { catalog_of, including, module_of, never_added, rack, requiring, supply }
+import ./sample { catalog_of, including, module_of, never_added, rack, requiring, sample, supply }
 
 const terms = Terms { copper_per_kg: 9.20 }
 
@@ -69,4 +69,36 @@ test "modules that the options' own racks could hold are never charged a rack" (
   rng.shuffle(edit parts)
   required = requiring(modules.map((id, count) => (id, Quantity(count))))
   expect quoted(parts, [including(racks), required]).added().is_empty()
+}
+
+test "racks of two models are added if that's cheaper" {
+  priced = quote(sample(), "RC5-C2A-MMMM-00", terms)
+  expect priced.added() == ["1 RACK-4", "1 RACK-9", "1 PS-AC75"]
+  expect priced.hardware.last_items(3).map(line => "{line.name} by {line.causes}") == [
+    "4-slot rack by [5-6, 7, 9, 10, 11, 12]",
+    "9-slot rack by [5-6, 7, 9, 10, 11, 12]",
+    "75 W supply, 230 V AC by [5-6, 7, 9, 10, 11, 12]",
+  ]
+  expect priced.hardware_price == 4892.20 and priced.net_price == 4907.06
+  expect priced.surcharges[0].basis == :metal(1.93, 7.70) and priced.surcharges[0].amount == 14.86
+}
+
+test "the charges and discounts follow from the cheaper racks" {
+  catalog = sample()
+  acme = Terms { ..terms, discounts: catalog.customers["acme"] }
+  priced = quote(catalog, "RC5-C2A-MMRR-1B", acme)
+  expect priced.added() == ["1 RACK-4", "1 RACK-9", "1 PS-AC75"]
+  expect priced.hardware_price == 3794.40 and priced.list_price == 4173.84
+  expect priced.surcharges[0].amount == 14.78 and priced.net_price == 2988.64
+}
+
+test "added racks are packed as tightly as they can be" {
+  priced = quoted([rack(7, 100), module_of(3), module_of(2)], [requiring([("M3", 2), ("M2", 4)])])
+  expect priced.added() == ["2 R7"] and priced.net_price == 260.00
+  expect priced.configuration.layout.all(bay => bay.modules.map(fitting => fitting.count) == [1, 2])
+}
+
+test "at the same price, the fewest racks win" {
+  priced = quoted([rack(4, 150), rack(8, 300), module_of(1)], [requiring([("M1", 6)])])
+  expect priced.added() == ["1 R8"] and priced.net_price == 360.00
 }
