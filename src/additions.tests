@@ -1,10 +1,11 @@
 // Tests which racks and supplies a quote adds, and where the modules sit.
 import random
-import ./amounts { Quantity }
+import ./amounts { Fine, Money, Quantity }
 import ./catalog { Catalog, Option, Part }
 import ./quoting { Quote, Terms, quote }
 import ./refusal { Refusal, Span }
 import ./sample { catalog_of, including, module_of, never_added, rack, requiring, sample, supply }
+import ./ways { best_way, can_house_by_adding }
 
 const terms = Terms { copper_per_kg: 9.20 }
 
@@ -101,4 +102,65 @@ test "added racks are packed as tightly as they can be" {
 test "at the same price, the fewest racks win" {
   priced = quoted([rack(4, 150), rack(8, 300), module_of(1)], [requiring([("M1", 6)])])
   expect priced.added() == ["1 R8"] and priced.net_price == 360.00
+}
+
+// The parts are in the catalog's order. `ordered` has a part for each unit.
+data Order { parts: List<Part>, ordered: List<Part> }
+
+// Prices are few and small, so that many ways tie. Eight of any supply would power any order.
+fn drawn_order(seed: u64) -> Order {
+  var rng = random.new(seed), parts = List<Part>(), ordered = List<Part>()
+  for slots in rng.sample([1, 2, 3, 4, 5, 6, 7, 9, 10], 1 + rng.below(4)) {
+    part = Part {
+      ..rack(slots, Money.units(rng.below(slots + 1))),
+      added_as_needed: rng.chance(0.7),
+    }
+
+    parts.push(part)
+    if rng.chance(0.4) { ordered.grow_by(1 + rng.below(2), part) }
+  }
+
+  for watts in rng.sample([3, 4, 5, 7, 11], 1 + rng.below(4)) {
+    part = supply(Fine.units(watts * 10_000), rng.below(5), Money.units(rng.below(watts)))
+    parts.push(part)
+    if rng.chance(0.1) { ordered.push(part) }
+  }
+
+  modules = [1, 2, 3, 4].map(slots => module_of(slots, Fine.units(rng.below(4) * 10_000)))
+  for _ in 0..=rng.below(8) { ordered.push(modules[rng.below(4)]) }
+  parts += modules
+  rng.shuffle(edit parts)
+  Order { parts, ordered }
+}
+
+fn counted(units: [Part]) -> List<(Text, Quantity)> {
+  units.map(unit => (unit.name, Quantity(units.count(other => other == unit))))
+}
+
+fn Order.offered(self) -> List<Part> {
+  @parts.filter(part => part.kind != :module and part.added_as_needed)
+}
+
+fn expect_best_way(order: Order) {
+  options = [requiring(counted(order.ordered))]
+  way = best_way(order.ordered, order.offered())
+  priced = quoted(order.parts, options) catch Refusal { reason: :no_rack(name), .. } {
+    expect way is none
+    if can_house_by_adding(order.ordered, order.offered().filter(part => part.kind == :rack)) {
+      expect order.offered().last_where(part => part.kind == :supply)?.name == name
+    } else {
+      expect order.ordered.any(part => part.name == name)
+    }
+
+    return
+  }
+
+  added = priced.configuration.items.filter(item => item.source == :added)
+  expect way == added.flat_map(item => List.filled(item.quantity, item.part))
+}
+
+test "no other racks and supplies would be better, and a refusal means that none would do" (
+  seed: u64,
+) {
+  expect_best_way(drawn_order(seed))
 }

@@ -7,7 +7,7 @@ import ./quoting { Terms, quote }
 import ./refusal { Reason, Refusal, Span }
 import ./report { quote_text }
 import ./sample { sample }
-import ./ways { best_way, can_house }
+import ./ways { best_way, can_house_by_adding }
 
 table Id   | kind: PartKind {
   cpu      | :module
@@ -145,7 +145,7 @@ fn World.last_to_bring(self, matters: fn(Id) -> Bool) -> Span {
   span_at(@positions(choice => choice.brings().any(matters)).last() else panic("one brings it"))
 }
 
-// Each way to house the units, as the racks that it adds.
+// Each way to house the units by the quick rule, as the racks that it adds.
 fn World.housings(self, ids: [Id]) -> List<List<Id>> {
   var ways = List<List<Id>>()
   if @homeless(ids) is none { ways.push([]) }
@@ -195,10 +195,22 @@ fn World.additions(self, ids: [Id]) -> List<Id> fails Refusal {
   }
 
   is_exact = @is_ordinary(ids)
-  var ways = powered.flat_map(supplies => @housings(ids + supplies).map(racks => racks + supplies))
-  if is_exact and @best_way(ids) is some(best) { ways.insert(0, best) }
-  ways.min_by(way => way.sum(id => @of(id).cents)) else {
-    if @housings(ids).is_empty() and not (is_exact and can_house(@parts(ids))) {
+  best = if is_exact {
+    @best_way(ids)
+  } else {
+    powered
+      .flat_map(supplies => @housings(ids + supplies).map(racks => racks + supplies))
+      .min_by(way => way.sum(id => @of(id).cents))
+  }
+
+  best else {
+    is_housed = if is_exact {
+      can_house_by_adding(@parts(ids), @parts(@addable(:rack)))
+    } else {
+      not @housings(ids).is_empty()
+    }
+
+    if not is_housed {
       part = ids[@homeless(ids) else panic("they didn't fit")]
       fail Refusal { at: @last_to_bring(id => id == part), reason: :no_rack(part.name) }
     }
