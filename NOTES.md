@@ -3,7 +3,7 @@
 ## Open questions
 SPEC.md is a brief, so these were decided here. The owner may want another answer.
 
-- **May the added racks, or supplies, be of several models?** No. In the example, RC5-C2A-MMMM-00 gets three 4-slot racks for 480.00, where a 9-slot and a 4-slot one would cost 450.00. And a code is refused if only a mix of supplies would fit its racks.
+- **May the added supplies be of several models?** No. A code is refused if only a mix of supplies would fit its racks.
 
 ## Rules that must always hold
 1. Every module that I'm quoted has a place in a rack that I'm quoted, and the supplies cover all the power that's drawn.

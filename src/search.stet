@@ -21,7 +21,7 @@ data Load { singles: Few = 0, doubles: Few = 0, triples: Few = 0, quads: Few = 0
 
 // Some added parts. Of two ways, the one that's less wins. `parts` has each unit's position among
 // the offers, in order, so the lesser list has more of the first part in which they differ.
-type Way { cents: i128 = 0, supplies: Size = 0, parts: List<Size> = [] }
+type Way { cents: i128 = 0, racks: Size = 0, supplies: Size = 0, parts: List<Size> = [] }
 
 Way is Ordered
 
@@ -31,8 +31,9 @@ data Attempt { way: Way, choice: Size, fills: List<Load> }
 // The best attempt that leaves each load waiting.
 type Attempts = Map<Load, Attempt>
 
-// Which choice of supplies to add, and in what order to place the modules.
-pub data Plan { choice: Size, batches: List<Batch> }
+// Which choice of supplies to add, the position among the offers of each added unit, and in what
+// order to place the modules.
+pub data Plan { choice: Size, parts: List<Size>, batches: List<Batch> }
 
 // `offers` has the models that may be added, in the catalog's order, and each of the `choices` has
 // enough supplies from among them. Returns none if there's no way to house any choice.
@@ -47,8 +48,16 @@ pub fn best_plan(items: [Item], offers: [Item], choices: [List<Item>]) -> Plan? 
     if item.part.kind == :rack { fill_own_racks(edit attempts, item) }
   }
 
+  for position, offer in offers {
+    if offer.part.kind == :rack { fill_added_racks(edit attempts, offer, position) }
+  }
+
   best = try attempts.get(Load {})
-  Plan { choice: best.choice, batches: best.fills.flat_map(fill => fill.batches()) }
+  Plan {
+    choice: best.choice,
+    parts: best.way.parts,
+    batches: best.fills.flat_map(fill => fill.batches()),
+  }
 }
 
 // Returns none if the items are beyond the limits.
@@ -81,7 +90,7 @@ fn way_of(supplies: [Item], offers: [Item]) -> Way {
 
 fn Way.add(edit self, offer: Item, position: Size) {
   @cents += offer.part.price.units
-  @supplies += 1
+  if offer.part.kind == :rack { @racks += 1 } else { @supplies += 1 }
   @parts.push(position)
   @parts.sort()
 }
@@ -100,6 +109,17 @@ fn fill_own_racks(edit attempts: Attempts, racks: Item) {
   for _ in 0..racks.quantity {
     if not attempts.any((load, _) => load.has_one_within(racks.part.slots)) { return }
     attempts = after_rack(attempts, racks.part.slots)
+  }
+}
+
+// Each round adds one more rack of this model to the attempts that the last round improved.
+fn fill_added_racks(edit attempts: Attempts, offer: Item, position: Size) {
+  var newest = copy attempts
+  for _ in 0..most_modules + most_supplies {
+    for _, edit attempt in newest { attempt.way.add(offer, position) }
+    newest = after_rack(newest, offer.part.slots)
+    newest.retain((load, attempt) => is_best(attempts, load, attempt.way))
+    for load, attempt in newest { attempts[load] = attempt }
   }
 }
 

@@ -28,9 +28,8 @@ pub fn additions_for(catalog: Catalog, picks: [Pick], items: [Item]) -> Addition
   proof someone_draws_power(items, catalog, picks)
   choices = supply_choices(catalog, picks, items)
   quick = quick_additions(catalog, picks, items, choices)
-  offers = offers_for(catalog, picks)
-  is_exact = is_ordinary(items, offers, choices)
-  if is_exact and best_additions(items, offers, choices) is some(best) {
+  is_exact = is_ordinary(items, offers_for(catalog, picks), choices)
+  if is_exact and best_additions(catalog, picks, items, choices) is some(best) {
     // If the quick rule has found the same parts, its layout stands.
     if quick is some(same) and (same.items == best.items or is_cheaper(same, best)) { return same }
     return best
@@ -38,7 +37,7 @@ pub fn additions_for(catalog: Catalog, picks: [Pick], items: [Item]) -> Addition
 
   quick else {
     // A supply is only to blame if there's room for everything that was ordered.
-    if not is_exact or best_additions(items, offers, [[]]) is none {
+    if not is_exact or best_additions(catalog, picks, items, [[]]) is none {
       without_supplies = cheapest_racks(catalog, picks, items) catch NoRoom(no_room) {
         at = rightmost(picks, option => option.brings(no_room.item.id))
         fail Refusal { at, reason: :no_rack(no_room.item.part.name) }
@@ -73,11 +72,26 @@ fn is_ordinary(items: [Item], offers: [Item], choices: [List<Item>]) -> Bool {
 }
 
 // Carries out the search's plan, if it finds one.
-fn best_additions(items: [Item], offers: [Item], choices: [List<Item>]) -> Additions? {
+fn best_additions(
+  catalog: Catalog,
+  picks: [Pick],
+  items: [Item],
+  choices: [List<Item>],
+) -> Additions? {
+  offers = offers_for(catalog, picks)
   plan = try best_plan(items, offers, choices)
   supplies = choices[plan.choice]
-  layout = arrange(items + supplies, plan.batches) catch NoRoom(_) { return none }
-  Additions { items: supplies, layout }
+  causes = rack_causes(catalog, picks, items + supplies)
+  var racks = List<Item>()
+  for position, offer in offers {
+    quantity = plan.parts.count(part => part == position)
+    if offer.part.kind == :rack and quantity > 0 {
+      racks.push(Item { ..offer, quantity, causes: copy causes })
+    }
+  }
+
+  layout = arrange(items + supplies + racks, plan.batches) catch NoRoom(_) { return none }
+  Additions { items: racks + supplies, layout }
 }
 
 // The rule for an order of any size: the cheapest supplies of one model and racks of one model,
@@ -204,10 +218,7 @@ fn add_racks(catalog: Catalog, picks: [Pick], items: [Item], homeless: Item) -> 
     no_room.item == homeless and not has_wide_rack(items, catalog, picks)
   }
 
-  causes = in_order(
-    causes_where(items, part => part.slots_taken() > 0) + restrictions_on(:rack, catalog, picks)
-  )
-
+  causes = rack_causes(catalog, picks, items)
   prove causes.has(homeless.causes[0])
   var cheapest: Additions? = none
   for id, part in catalog.parts {
@@ -222,6 +233,12 @@ fn add_racks(catalog: Catalog, picks: [Pick], items: [Item], homeless: Item) -> 
   }
 
   cheapest else fail NoRoom { item: homeless }
+}
+
+fn rack_causes(catalog: Catalog, picks: [Pick], items: [Item]) -> List<Span> {
+  in_order(
+    causes_where(items, part => part.slots_taken() > 0) + restrictions_on(:rack, catalog, picks)
+  )
 }
 
 fn may_add(id: Str, part: Part, picks: [Pick]) -> Bool {
