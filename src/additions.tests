@@ -4,6 +4,7 @@ import ./amounts { Fine, Money, Quantity }
 import ./catalog { Catalog, Option, Part }
 import ./quoting { Quote, Terms, quote }
 import ./refusal { Refusal, Span }
+import ./report { quote_text }
 import ./sample { catalog_of, including, module_of, never_added, rack, requiring, sample, supply }
 import ./ways { best_way, can_house_by_adding }
 
@@ -102,6 +103,23 @@ test "added racks are packed as tightly as they can be" {
 test "at the same price, the fewest racks win" {
   priced = quoted([rack(4, 150), rack(8, 300), module_of(1)], [requiring([("M1", 6)])])
   expect priced.added() == ["1 R8"] and priced.net_price == 360.00
+}
+
+test "two different supplies are added if only they would fit" {
+  parts = [never_added(rack(4, 100)), module_of(1, 100), supply(75, 2, 235), supply(30, 1, 130)]
+  priced = quoted(parts, [including([("R4", 1)]), requiring([("M1", 1)])])
+  expect priced.added() == ["1 S75", "1 S30"] and priced.net_price == 375.00
+  expect quote_text(priced).ends_with(" 100 of 105 W\n")
+}
+
+test "the largest ordinary order gets the cheapest racks and supplies" {
+  racks = [rack(4, 160), rack(7, 240), rack(10, 320), rack(13, 400), rack(17, 500)]
+  supplies = [supply(30, 1, 130), supply(75, 2, 235), supply(120, 3, 340)]
+  modules = [1, 2, 3, 4].map(slots => module_of(slots, 6))
+  priced = quoted(racks[..] + supplies + modules, [requiring(modules.map(part => (part.name, 8)))])
+  expect priced.added() == ["5 R17", "1 S75", "1 S120"] and priced.net_price == 3395.00
+  expect priced.configuration.layout.all(bay => bay.free_slots == 0)
+  expect quote_text(priced).ends_with(" 192 of 195 W\n")
 }
 
 // The parts are in the catalog's order. `ordered` has a part for each unit.
