@@ -38,12 +38,17 @@ fn housings(units: [Part], racks: [Part], most: Int) -> List<List<Part>> {
   ways
 }
 
-// Each way to add supplies of one model until no power is lacking.
+// Each way to add supplies until no power is lacking.
 fn powerings(units: [Part], supplies: [Part]) -> List<List<Part>> {
   lacking =
     units.sum(part => if part.kind == :supply { -part.watts.units } else { part.watts.units })
   if lacking <= 0 { return [[]] }
-  supplies.map(supply => List.filled(lacking.ceil_div(supply.watts.units), supply))
+  var ways = List<List<Part>>()
+  for at, supply in supplies {
+    ways += powerings(units + [supply], supplies[at..]).map(more => [supply] + more)
+  }
+
+  ways
 }
 
 // The racks among the units have room for the others.
