@@ -1,10 +1,5 @@
 # Notes
 
-## Open questions
-SPEC.md is a brief, so these were decided here. The owner may want another answer.
-
-- **May the added supplies be of several models?** No. A code is refused if only a mix of supplies would fit its racks.
-
 ## Rules that must always hold
 1. Every module that I'm quoted has a place in a rack that I'm quoted, and the supplies cover all the power that's drawn.
 2. A code with an unknown or incompatible option gets no price, and I'm told where in the code the option is.
@@ -22,7 +17,6 @@ SPEC.md is a brief, so these were decided here. The owner may want another answe
 - Percentage charges don't compound: each is a share of the hardware total alone. Discounts do, and they cover the charges too.
 - The supplies feed one bus for the whole controller, with no reserve, so a rack may have no supply in it.
 - An option with a percentage charge above 0% can be chosen only once in a code.
-- Of the models of rack and supply that may be added, the pair with the lowest list price wins, and a tie goes to the models that the catalog lists first.
 - If an ordered part can't be housed, the code is refused at the rightmost option that brings it. If no supply may be added, or only the supplies leave no room, it's refused at the rightmost option that draws power. An option counts even if its part came included with another.
 - Each charge, each discount and the surcharge is rounded once, to the cent, with halves going up.
 - A quote whose numbers don't fit in 64 bits is refused. A rack or supply whose price wouldn't fit just loses to one whose price does.

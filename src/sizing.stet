@@ -29,7 +29,8 @@ pub fn additions_for(catalog: Catalog, picks: [Pick], items: [Item]) -> Addition
   choices = supply_choices(catalog, picks, items)
   quick = quick_additions(catalog, picks, items, choices)
   is_exact = is_ordinary(items, offers_for(catalog, picks), choices)
-  if is_exact and best_additions(catalog, picks, items, choices) is some(best) {
+  if is_exact
+      and best_additions(catalog, picks, items, supply_mixes(items, choices)) is some(best) {
     // If the quick rule has found the same parts, its layout stands.
     if quick is some(same) and (same.items == best.items or is_cheaper(same, best)) { return same }
     return best
@@ -69,6 +70,35 @@ fn is_ordinary(items: [Item], offers: [Item], choices: [List<Item>]) -> Bool {
     and choices.all(supplies => supplies.all(item => {
       item.quantity <= most_supplies and item.part.slots <= most_slots
     }))
+}
+
+// Some supplies, and what's still lacking with them, in the smallest unit of Watts.
+data Mix { supplies: List<Item>, lacking: Int }
+
+// Every mix of the choices' models that's enough, and has no supply to spare.
+fn supply_mixes(items: [Item], choices: [List<Item>]) -> List<List<Item>> {
+  var mixes: List<Mix> = [Mix { supplies: [], lacking: watts_lacking(items).units }]
+  for model in choices.flat_map(choice => choice) {
+    mixes = mixes.flat_map(mix => mix.topped_up(model))
+  }
+
+  mixes.filter(mix => mix.is_just_enough()).map(mix => mix.supplies)
+}
+
+// The mix with none of this model, with one, and so on until no power is lacking.
+fn Mix.topped_up(self, model: Item) -> List<Mix> {
+  var mixes: List<Mix> = [self], lacking = @lacking
+  for quantity in 1..=model.quantity {
+    if lacking <= 0 { break }
+    lacking -= model.part.watts.units
+    mixes.push(Mix { supplies: @supplies + [Item { ..model, quantity }], lacking })
+  }
+
+  mixes
+}
+
+fn Mix.is_just_enough(self) -> Bool {
+  @lacking <= 0 and @supplies.all(item => @lacking + item.part.watts.units > 0)
 }
 
 // Carries out the search's plan, if it finds one.
