@@ -14,7 +14,7 @@ pub const most_slots = 4
 pub const most_rack_models = 6
 pub const most_supply_models = 4
 
-type Few = Int where 0 <= it <= most_modules + most_supplies
+type Few = u8 where it <= most_modules + most_supplies
 
 // How many modules and supplies there are of one, two, three and four slots.
 data Load { singles: Few = 0, doubles: Few = 0, triples: Few = 0, quads: Few = 0 }
@@ -41,7 +41,8 @@ pub fn best_plan(items: [Item], offers: [Item], choices: [List<Item>]) -> Plan? 
   var attempts = Attempts()
   for choice, supplies in choices {
     load = load_of(items + supplies) else continue
-    keep_if_best(edit attempts, load, Attempt { way: way_of(supplies, offers), choice, fills: [] })
+    way = way_of(supplies, offers)
+    if is_best(attempts, load, way) { attempts[load] = Attempt { way, choice, fills: [] } }
   }
 
   for item in items {
@@ -95,10 +96,6 @@ fn Way.add(edit self, offer: Item, position: Size) {
   @parts.sort()
 }
 
-fn keep_if_best(edit attempts: Attempts, load: Load, take attempt: Attempt) {
-  if is_best(attempts, load, attempt.way) { attempts[load] = attempt }
-}
-
 fn is_best(attempts: Attempts, load: Load, way: Way) -> Bool {
   known = attempts.get(load) else return true
   way < known.way
@@ -108,33 +105,35 @@ fn is_best(attempts: Attempts, load: Load, way: Way) -> Bool {
 fn fill_own_racks(edit attempts: Attempts, racks: Item) {
   for _ in 0..racks.quantity {
     if not attempts.any((load, _) => load.has_one_within(racks.part.slots)) { return }
-    attempts = after_rack(attempts, racks.part.slots)
+    var next = Attempts()
+    for load, attempt in attempts { fill_rack(edit next, load, attempt, racks.part.slots) }
+    attempts = next
   }
 }
 
-// Each round adds one more rack of this model to the attempts that the last round improved.
+// A rack only makes a load smaller. So if the largest go first, each is at its best by its turn,
+// and is carried on just once.
 fn fill_added_racks(edit attempts: Attempts, offer: Item, position: Size) {
-  var newest = copy attempts
-  for _ in 0..most_modules + most_supplies {
-    for _, edit attempt in newest { attempt.way.add(offer, position) }
-    newest = after_rack(newest, offer.part.slots)
-    newest.retain((load, attempt) => is_best(attempts, load, attempt.way))
-    for load, attempt in newest { attempts[load] = attempt }
+  for size in reverse 1..=most_modules + most_supplies {
+    var due = attempts.filter((load, _) => load.size() == size)
+    for load, edit attempt in due {
+      attempt.way.add(offer, position)
+
+      // More racks can't make up for being behind a way that has housed everything.
+      if is_best(attempts, Load {}, attempt.way) {
+        fill_rack(edit attempts, load, attempt, offer.part.slots)
+      }
+    }
   }
 }
 
-// Carries each attempt on, with every fill of one more rack.
-fn after_rack(attempts: Attempts, slots: Count) -> Attempts {
-  var next = Attempts()
-  for load, attempt in attempts {
-    load.for_each_fill(slots, (fill, rest) => {
-      if is_best(next, rest, attempt.way) {
-        next[rest] = Attempt { ..attempt, fills: attempt.fills + [fill] }
-      }
-    })
-  }
-
-  next
+// Carries the attempt on, with every fill of one more rack.
+fn fill_rack(edit attempts: Attempts, load: Load, attempt: Attempt, slots: Count) {
+  load.for_each_fill(slots, (fill, rest) => {
+    if is_best(attempts, rest, attempt.way) {
+      attempts[rest] = Attempt { ..attempt, fills: attempt.fills + [fill] }
+    }
+  })
 }
 
 // Visits each fill of a rack that's worth trying, with the load that it leaves.
@@ -146,19 +145,29 @@ fn Load.for_each_fill(self, slots: Count, visit: fn(Load, Load)) {
       after_triples = after_quads - 3 * triples
       doubles = min(@doubles, after_triples / 2)
       singles = min(@singles, after_triples - 2 * doubles)
-      rest = Load {
-        singles: @singles - singles,
-        doubles: @doubles - doubles,
-        triples: @triples - triples,
-        quads: @quads - quads,
+      fill = Load {
+        singles: u8(singles),
+        doubles: u8(doubles),
+        triples: u8(triples),
+        quads: u8(quads),
       }
 
-      // Nor is it ever better to leave a module waiting that there's room for.
-      if rest.has_one_within(after_triples - 2 * doubles - singles) { continue }
-      visit(Load { singles, doubles, triples, quads }, rest)
+      rest = Load {
+        singles: @singles - fill.singles,
+        doubles: @doubles - fill.doubles,
+        triples: @triples - fill.triples,
+        quads: @quads - fill.quads,
+      }
+
+      // Nor is it ever better to leave a module waiting that there's room for, and fewer triples
+      // would only leave more room.
+      if rest.has_one_within(after_triples - 2 * doubles - singles) { break }
+      visit(fill, rest)
     }
   }
 }
+
+fn Load.size(self) -> Count { @singles + @doubles + @triples + @quads }
 
 fn Load.has_one_within(self, slots: Count) -> Bool {
   (slots >= 1 and @singles > 0)
