@@ -97,7 +97,7 @@ test "the charges and discounts follow from the cheaper racks" {
 test "added racks are packed as tightly as they can be" {
   priced = quoted([rack(7, 100), module_of(3), module_of(2)], [requiring([("M3", 2), ("M2", 4)])])
   expect priced.added() == ["2 R7"] and priced.net_price == 260.00
-  expect priced.configuration.layout.all(bay => bay.modules.map(fitting => fitting.count) == [1, 2])
+  expect priced.racks() == ["2 R7: 1 M3, 2 M2"]
 }
 
 test "at the same price, the fewest racks win" {

@@ -90,6 +90,29 @@ fn in_turn(items: [Item], batches: [Batch]) -> List<Item> {
   queue + waiting
 }
 
+// Batches fill one rack at a time, so this joins the neighbors that came out alike.
+pub fn joined(layout: [Bay]) -> List<Bay> {
+  var bays = List<Bay>()
+  for bay in layout {
+    if bays.last() is some(last)
+        and last.is_like(bay)
+        and last.count.checked_add(bay.count) is some(count) {
+      bays[bays.size - 1].count = count
+    } else {
+      bays.push(bay)
+    }
+  }
+
+  bays
+}
+
+fn Bay.is_like(self, other: Bay) -> Bool {
+  @rack_id == other.rack_id
+    and @source == other.source
+    and @slots == other.slots
+    and @modules == other.modules
+}
+
 // Some racks or supplies to add, and the layout of everything once they're there.
 pub data Additions { items: List<Item>, layout: List<Bay> }
 

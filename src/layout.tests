@@ -36,6 +36,12 @@ test "a huge quantity takes no longer" {
   expect shown(arrange(items)) == ["250000000000 r: [4 io]", "1 r: [1 io]"]
 }
 
+test "batches go first, and racks that they fill alike share a row" {
+  items = [some_of(5, "io", :module, 2), some_of(2, "cpu", :module, 3), some_of(3, "r", :rack, 7)]
+  one_rack: List<Batch> = [Batch { slots: 3, count: 1 }, Batch { slots: 2, count: 2 }]
+  expect shown(joined(arrange(items, one_rack + one_rack))) == ["2 r: [1 cpu, 2 io]", "1 r: [1 io]"]
+}
+
 type Few = Int where 1 <= it <= 6
 
 test "single and double modules are refused only if no packing exists" (

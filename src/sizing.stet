@@ -7,7 +7,7 @@ import ./decoding { Pick }
 import ./items { Item, causes_where, have_causes, is_cause_of }
 import ./layout {
   Additions, NoRoom, arrange, arrange_with_spares, has_no_added_rack, houses, houses_either_way,
-  housed_item_has_rack, wastes_no_rack,
+  housed_item_has_rack, joined, wastes_no_rack,
 }
 import ./refusal { Reason, Refusal, Span, in_order }
 import ./search {
@@ -121,7 +121,7 @@ fn best_additions(
   }
 
   layout = arrange(items + supplies + racks, plan.batches) catch NoRoom(_) { return none }
-  Additions { items: racks + supplies, layout }
+  Additions { items: racks + supplies, layout: joined(layout) }
 }
 
 // The rule for an order of any size: the cheapest supplies of one model and racks of one model,
