@@ -30,7 +30,7 @@ pub data Batch { slots: Count, count: Count }
 // then the rest, widest first. Batches that list each rack's modules in turn give that very layout.
 pub fn arrange(items: [Item], batches: [Batch] = []) -> List<Bay> fails NoRoom {
   claim if succeeds { houses(result, items) and is_first_fit(result) }
-  claim if fails no_room {
+  claim if fails no_room and batches.is_empty() {
     items.has(no_room.item) and no_room.item.part.slots_taken() > 0
   }
 
@@ -70,10 +70,23 @@ pub fn arrange(items: [Item], batches: [Batch] = []) -> List<Bay> fails NoRoom {
 
 // An item is split up if a batch takes only some of its units.
 fn in_turn(items: [Item], batches: [Batch]) -> List<Item> {
+  claim every id: Text, slots: Int {
+    modules_among(result, id, slots) == modules_among(items, id, slots)
+  }
+
+  claim module_count(result) == module_count(items)
+  claim if batches.is_empty() {
+    every item in result { items.has(item) }
+  }
+
   var queue = List<Item>(), waiting = items.sorted_by(item => -item.part.slots)
   for batch in batches {
+    invariant share_modules(queue, waiting, items)
+
     var left = batch.count
     while left > 0 {
+      invariant share_modules(queue, waiting, items)
+
       at = waiting.find_where(item => item.part.slots_taken() == batch.slots) else break
       quantity = min(left, waiting[at].quantity)
       queue.push(Item { ..waiting[at], quantity })
@@ -92,8 +105,13 @@ fn in_turn(items: [Item], batches: [Batch]) -> List<Item> {
 
 // Batches fill one rack at a time, so this joins the neighbors that came out alike.
 pub fn joined(layout: [Bay]) -> List<Bay> {
+  proved require wastes_no_rack(layout)
+  claim wastes_no_rack(result) and holds_the_same(result, layout)
+
   var bays = List<Bay>()
-  for bay in layout {
+  for at, bay in layout {
+    invariant wastes_no_rack(bays + layout[at..]) and holds_the_same(bays, layout[..at])
+
     if bays.last() is some(last)
         and last.is_like(bay)
         and last.count.checked_add(bay.count) is some(count) {

@@ -97,3 +97,17 @@ spec fn racks_as_wide(items: [Item], width: Int) -> Int {
 spec fn module_count(items: [Item]) -> Int {
   items.sum(item => if item.part.kind != :rack and item.part.slots > 0 { item.quantity } else { 0 })
 }
+
+// Between them, the two lists have just the modules among the items.
+spec fn share_modules(a: [Item], b: [Item], items: [Item]) -> Bool {
+  module_count(a) + module_count(b) == module_count(items) and every id: Text, slots: Int {
+    modules_among(a, id, slots) + modules_among(b, id, slots) == modules_among(items, id, slots)
+  }
+}
+
+spec fn holds_the_same(a: [Bay], b: [Bay]) -> Bool {
+  every id: Text, slots: Int, source: Source {
+    racks_in(a, id, slots, source) == racks_in(b, id, slots, source)
+      and modules_in(a, id, slots) == modules_in(b, id, slots)
+  }
+}

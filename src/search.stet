@@ -22,6 +22,7 @@ data Load { singles: Few = 0, doubles: Few = 0, triples: Few = 0, quads: Few = 0
 // Some added parts. Of two ways, the one that's less wins. `parts` has each unit's position among
 // the offers, in order, so the lesser list has more of the first part in which they differ.
 type Way { cents: i128 = 0, racks: Size = 0, supplies: Size = 0, parts: List<Size> = [] }
+  claim @racks + @supplies == @parts.size and 0 <= @cents <= @parts.size * Int.max_value()
 
 Way is Ordered
 
@@ -90,10 +91,10 @@ fn way_of(supplies: [Item], offers: [Item]) -> Way {
 }
 
 fn Way.add(edit self, offer: Item, position: Size) {
-  @cents += offer.part.price.units
-  if offer.part.kind == :rack { @racks += 1 } else { @supplies += 1 }
   @parts.push(position)
   @parts.sort()
+  @cents += offer.part.price.units
+  if offer.part.kind == :rack { @racks += 1 } else { @supplies += 1 }
 }
 
 fn is_best(attempts: Attempts, load: Load, way: Way) -> Bool {

@@ -1,17 +1,17 @@
 // Adds the supplies and racks that the modules still need.
-part sizing_rules, proofs/sizing
+part sizing_exact, sizing_rules, proofs/sizing
 
 import ./amounts { Fine, Money, add, times }
 import ./catalog { Catalog, Option, Part, PartKind, has_part }
 import ./decoding { Pick }
 import ./items { Item, causes_where, have_causes, is_cause_of }
 import ./layout {
-  Additions, NoRoom, arrange, arrange_with_spares, has_no_added_rack, houses, houses_either_way,
-  housed_item_has_rack, joined, wastes_no_rack,
+  Additions, Bay, NoRoom, added_rack_has_a_user, arrange, arrange_with_spares, has_no_added_rack,
+  houses, houses_either_way, housed_item_has_rack, joined, wastes_no_rack,
 }
 import ./refusal { Reason, Refusal, Span, in_order }
 import ./search {
-  best_plan, most_modules, most_rack_models, most_slots, most_supplies, most_supply_models,
+  Plan, best_plan, most_modules, most_rack_models, most_slots, most_supplies, most_supply_models,
 }
 
 // Returns the cheapest racks and supplies with which the items work. The two are chosen together,
@@ -25,12 +25,19 @@ pub fn additions_for(catalog: Catalog, picks: [Pick], items: [Item]) -> Addition
   // Nobody pays for a supply when those that the options bring are enough.
   claim if succeeds and is_powered(items) { are_racks(result.items) }
 
+  // The search never loses an order that the quick rule completes, or makes it dearer.
+  claim if supply_choices(catalog, picks, items) returns models
+      and quick_additions(catalog, picks, items, models) returns some(by_rule) {
+    succeeds and is_no_worse(result, by_rule)
+  }
+
   proof someone_draws_power(items, catalog, picks)
   choices = supply_choices(catalog, picks, items)
   quick = quick_additions(catalog, picks, items, choices)
   is_exact = is_ordinary(items, offers_for(catalog, picks), choices)
   if is_exact
-      and best_additions(catalog, picks, items, supply_mixes(items, choices)) is some(best) {
+      and best_additions(catalog, picks, items, supply_mixes(catalog, picks, items, choices))
+        is some(best) {
     // If the quick rule has found the same parts, its layout stands.
     if quick is some(same) and (same.items == best.items or is_cheaper(same, best)) { return same }
     return best
@@ -38,7 +45,8 @@ pub fn additions_for(catalog: Catalog, picks: [Pick], items: [Item]) -> Addition
 
   quick else {
     // A supply is only to blame if there's room for everything that was ordered.
-    if not is_exact or best_additions(catalog, picks, items, [[]]) is none {
+    supply = choices.last()?.first()
+    if not (is_exact and supply is not none and can_be_housed(catalog, picks, items)) {
       without_supplies = cheapest_racks(catalog, picks, items) catch NoRoom(no_room) {
         at = rightmost(picks, option => option.brings(no_room.item.id))
         fail Refusal { at, reason: :no_rack(no_room.item.part.name) }
@@ -47,81 +55,9 @@ pub fn additions_for(catalog: Catalog, picks: [Pick], items: [Item]) -> Addition
       proof housed_items_have_racks(without_supplies, items, catalog, picks)
     }
 
-    supply = choices.last()?.first() else panic("power is lacking, or that would have done")
-    fail Refusal { at: last_to_draw_power(catalog, picks), reason: :no_rack(supply.part.name) }
+    name = supply?.part.name else panic("power is lacking, or that would have done")
+    fail Refusal { at: last_to_draw_power(catalog, picks), reason: :no_rack(name) }
   }
-}
-
-// One unit of each model that may be added, in the catalog's order, and with no causes yet.
-fn offers_for(catalog: Catalog, picks: [Pick]) -> List<Item> {
-  catalog.parts.filter_map((id, part) => {
-    if part.kind is not :rack | :supply or not may_add(id, part, picks) { return none }
-    Item { id, part, quantity: 1, source: :added, causes: [] }
-  })
-}
-
-// The order is small enough for the search. Each choice is enough supplies of one model.
-fn is_ordinary(items: [Item], offers: [Item], choices: [List<Item>]) -> Bool {
-  modules = items.filter(item => item.part.slots_taken() > 0)
-  modules.sum(item => i128(item.quantity)) <= most_modules
-    and modules.all(item => item.part.slots <= most_slots)
-    and offers.count(offer => offer.part.kind == :rack) <= most_rack_models
-    and choices.size <= most_supply_models
-    and choices.all(supplies => supplies.all(item => {
-      item.quantity <= most_supplies and item.part.slots <= most_slots
-    }))
-}
-
-// Some supplies, and what's still lacking with them, in the smallest unit of Watts.
-data Mix { supplies: List<Item>, lacking: Int }
-
-// Every mix of the choices' models that's enough, and has no supply to spare.
-fn supply_mixes(items: [Item], choices: [List<Item>]) -> List<List<Item>> {
-  var mixes: List<Mix> = [Mix { supplies: [], lacking: watts_lacking(items).units }]
-  for model in choices.flat_map(choice => choice) {
-    mixes = mixes.flat_map(mix => mix.topped_up(model))
-  }
-
-  mixes.filter(mix => mix.is_just_enough()).map(mix => mix.supplies)
-}
-
-// The mix with none of this model, with one, and so on until no power is lacking.
-fn Mix.topped_up(self, model: Item) -> List<Mix> {
-  var mixes: List<Mix> = [self], lacking = @lacking
-  for quantity in 1..=model.quantity {
-    if lacking <= 0 { break }
-    lacking -= model.part.watts.units
-    mixes.push(Mix { supplies: @supplies + [Item { ..model, quantity }], lacking })
-  }
-
-  mixes
-}
-
-fn Mix.is_just_enough(self) -> Bool {
-  @lacking <= 0 and @supplies.all(item => @lacking + item.part.watts.units > 0)
-}
-
-// Carries out the search's plan, if it finds one.
-fn best_additions(
-  catalog: Catalog,
-  picks: [Pick],
-  items: [Item],
-  choices: [List<Item>],
-) -> Additions? {
-  offers = offers_for(catalog, picks)
-  plan = try best_plan(items, offers, choices)
-  supplies = choices[plan.choice]
-  causes = rack_causes(catalog, picks, items + supplies)
-  var racks = List<Item>()
-  for position, offer in offers {
-    quantity = plan.parts.count(part => part == position)
-    if offer.part.kind == :rack and quantity > 0 {
-      racks.push(Item { ..offer, quantity, causes: copy causes })
-    }
-  }
-
-  layout = arrange(items + supplies + racks, plan.batches) catch NoRoom(_) { return none }
-  Additions { items: racks + supplies, layout: joined(layout) }
 }
 
 // The rule for an order of any size: the cheapest supplies of one model and racks of one model,
@@ -132,6 +68,18 @@ fn quick_additions(
   items: [Item],
   choices: [List<Item>],
 ) -> Additions? {
+  proved require are_ordered(items, catalog, picks) and have_causes(items)
+  proved require every choice in choices { is_fair_choice(choice, items, catalog, picks) }
+  proved require not is_powered(items) or every choice in choices { choice.is_empty() }
+  claim if succeeds and result is some(best) { completes(best, items, catalog, picks) }
+  claim if succeeds and result is none {
+    every choice in choices { not has_wide_rack(items + choice, catalog, picks) }
+  }
+
+  claim if succeeds and result is none and not choices.is_empty() and is_powered(items) {
+    cheapest_racks(catalog, picks, items) fails NoRoom(_)
+  }
+
   var cheapest: Additions? = none
   for tried, supplies in choices {
     invariant if cheapest is none {
@@ -145,9 +93,7 @@ fn quick_additions(
     invariant if cheapest is some(best) { completes(best, items, catalog, picks) }
 
     racks = cheapest_racks(catalog, picks, items + supplies) catch NoRoom(_) { continue }
-    proof houses_either_way(racks.layout, items, supplies, racks.items)
-    proof racks_leave_power_alone(items, racks.items, supplies)
-    proof additions_bring_no_causes(catalog, picks, items, racks.items, supplies)
+    proof racks_and_supplies_complete(catalog, picks, items, racks, supplies)
     added = Additions { items: racks.items + supplies, layout: racks.layout }
     if is_cheaper(added, cheapest) { cheapest = added }
   }
@@ -165,6 +111,8 @@ fn supply_choices(catalog: Catalog, picks: [Pick], items: [Item]) -> List<List<I
   claim if succeeds and is_powered(items) {
     every choice in result { choice.is_empty() }
   }
+
+  claim if succeeds { watts_lacking(items) succeeds }
 
   // Every supply that may be added is tried.
   claim if succeeds { not result.is_empty() }
@@ -296,6 +244,9 @@ fn is_cheaper(added: Additions, best_so_far: Additions?) -> Bool {
 }
 
 fn list_price(items: [Item]) -> Money {
+  claim succeeds == (list_cents(items) <= Int.max_value())
+  claim if succeeds { result.units == list_cents(items) }
+
   var total: Money = 0
   for item in items { total = add(total, times(item.part.price, item.quantity)) }
   total

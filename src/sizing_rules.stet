@@ -175,15 +175,49 @@ spec fn is_fair_housing(racks: Additions, items: [Item], catalog: Catalog, picks
 
 // With these additions the items are housed and powered, and nothing is added without need.
 pub spec fn completes(added: Additions, items: [Item], catalog: Catalog, picks: [Pick]) -> Bool {
-  all = items + added.items
+  is_complete(added.items, added.layout, items, catalog, picks)
+}
+
+spec fn is_complete(
+  added: [Item],
+  layout: [Bay],
+  items: [Item],
+  catalog: Catalog,
+  picks: [Pick],
+) -> Bool {
+  all = items + added
   is_powered(all)
     and wastes_no_supply(all)
-    and houses(added.layout, all)
-    and wastes_no_rack(added.layout)
-    and are_fair_additions(added.items, catalog, picks)
-    and are_added_for(added.items, all, catalog, picks)
+    and houses(layout, all)
+    and wastes_no_rack(layout)
+    and are_fair_additions(added, catalog, picks)
+    and are_added_for(added, all, catalog, picks)
 }
 
 spec fn has_choice_of(choices: [List<Item>], supply: Part) -> Bool {
   any choice in choices { choice is [item] and item.part == supply }
+}
+
+// The mix has supplies that may be added, and knows what's lacking with them.
+spec fn is_mix_for(mix: Mix, items: [Item], catalog: Catalog, picks: [Pick]) -> Bool {
+  are_supplies(mix.supplies)
+    and mix.lacking == power_lacking(items + mix.supplies)
+    and are_fair_additions(mix.supplies, catalog, picks)
+    and are_added_for(mix.supplies, items, catalog, picks)
+}
+
+spec fn is_topped_up(mix: Mix, before: Mix, model: Item) -> Bool {
+  mix.supplies.last() is some(last)
+    and mix.supplies == before.supplies + [Item { ..model, quantity: last.quantity }]
+    and mix.lacking == before.lacking - last.quantity * model.part.watts.units
+}
+
+spec fn list_cents(items: [Item]) -> Int {
+  items.sum(item => item.part.price.units * item.quantity)
+}
+
+// It costs no more, unless the other's price doesn't even fit. The same parts have the same layout.
+spec fn is_no_worse(added: Additions, other: Additions) -> Bool {
+  (list_cents(added.items) <= list_cents(other.items) or list_cents(other.items) > Int.max_value())
+    and (added.items != other.items or added.layout == other.layout)
 }

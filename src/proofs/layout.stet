@@ -29,3 +29,18 @@ pub proof fn housed_item_has_rack(layout: [Bay], items: [Item], item: Item) {
     bay_is_among(layout, items, bay)
   }
 }
+
+// An added rack holds a module, so some item takes slots.
+pub proof fn added_rack_has_a_user(layout: [Bay], items: [Item], rack: Item) {
+  require houses(layout, items) and wastes_no_rack(layout)
+  require items.has(rack) and rack.source == :added and rack.part.kind == :rack
+  claim any item in items { item.part.slots_taken() > 0 }
+
+  prove racks_in(layout, rack.id, rack.part.slots, :added) > 0
+
+  if layout.first_where(bay => bay.source == :added) is some(bay) {
+    fitting = bay.modules[0]
+    prove modules_per_rack(bay, fitting.id, fitting.slots) > 0
+    prove modules_in(layout, fitting.id, fitting.slots) > 0
+  }
+}

@@ -19,6 +19,22 @@ proof fn additions_bring_no_causes(
   claim are_added_for(racks + supplies, items + (racks + supplies), catalog, picks)
 }
 
+proof fn racks_and_supplies_complete(
+  catalog: Catalog,
+  picks: [Pick],
+  items: [Item],
+  racks: Additions,
+  supplies: [Item],
+) {
+  require is_fair_choice(supplies, items, catalog, picks)
+  require is_fair_housing(racks, items + supplies, catalog, picks)
+  claim is_complete(racks.items + supplies, racks.layout, items, catalog, picks)
+
+  houses_either_way(racks.layout, items, supplies, racks.items)
+  racks_leave_power_alone(items, racks.items, supplies)
+  additions_bring_no_causes(catalog, picks, items, racks.items, supplies)
+}
+
 proof fn someone_draws_power(items: [Item], catalog: Catalog, picks: [Pick]) {
   require are_ordered(items, catalog, picks)
   claim is_powered(items) or any pick in picks { draws_power(pick.option, catalog) }
