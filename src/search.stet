@@ -39,9 +39,10 @@ pub data Plan { choice: Size, parts: List<Size>, batches: List<Batch> }
 // `offers` has the models that may be added, in the catalog's order, and each of the `choices` has
 // enough supplies from among them. Returns none if there's no way to house any choice.
 pub fn best_plan(items: [Item], offers: [Item], choices: [List<Item>]) -> Plan? {
+  ordered = try Load {}.with_items(items)
   var attempts = Attempts()
   for choice, supplies in choices {
-    load = load_of(items + supplies) else continue
+    load = ordered.with_items(supplies) else continue
     way = way_of(supplies, offers)
     if is_best(attempts, load, way) { attempts[load] = Attempt { way, choice, fills: [] } }
   }
@@ -63,8 +64,8 @@ pub fn best_plan(items: [Item], offers: [Item], choices: [List<Item>]) -> Plan? 
 }
 
 // Returns none if the items are beyond the limits.
-fn load_of(items: [Item]) -> Load? {
-  var load = Load {}
+fn Load.with_items(self, items: [Item]) -> Load? {
+  var load = self
   for item in items {
     if item.part.slots_taken() == 0 { continue }
     count = try Few.of(item.quantity)
