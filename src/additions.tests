@@ -1,6 +1,6 @@
 // Tests which racks and supplies a quote adds, and where the modules sit.
 import random
-import ./amounts { Fine, Money, Quantity }
+import ./amounts { Fine, Money, Quantity, TooLarge }
 import ./catalog { Catalog, Option, Part }
 import ./quoting { Quote, Terms, quote }
 import ./refusal { Refusal, Span }
@@ -120,6 +120,60 @@ test "the largest ordinary order gets the cheapest racks and supplies" {
   expect priced.added() == ["5 R17", "1 S75", "1 S120"] and priced.net_price == 3395.00
   expect priced.configuration.layout.all(bay => bay.free_slots == 0)
   expect quote_text(priced).ends_with(" 192 of 195 W\n")
+}
+
+// The quick rule adds one model, so two show that the search ran.
+test "the search takes up to 32 modules, of up to four slots" {
+  parts = [rack(30, 100), rack(5, 30), module_of(1), module_of(4), module_of(5)]
+  expect quoted(parts, [requiring([("M1", 32)])]).added() == ["1 R30", "1 R5"]
+  expect quoted(parts, [requiring([("M1", 33)])]).added() == ["2 R30"]
+  expect quoted(parts, [requiring([("M1", 27), ("M4", 1)])]).added() == ["1 R30", "1 R5"]
+  expect quoted(parts, [requiring([("M1", 27), ("M5", 1)])]).added() == ["2 R30"]
+}
+
+test "the search takes up to six rack models, not counting those that can't be added" {
+  dear = [6, 7, 8, 9, 10].map(slots => rack(slots, 900))
+  parts = dear[..] + [rack(30, 100), rack(5, 30), module_of(1)]
+  order = requiring([("M1", 32)])
+  expect quoted(parts, [order]).added() == ["2 R30"]
+  expect quoted(parts, [Option { ..order, rules_out: ["R6"] }]).added() == ["1 R30", "1 R5"]
+}
+
+fn supplies_for_100_watts(others: [Part]) -> List<Text> {
+  parts = others + [rack(20, 0), module_of(1, 100), supply(75, 2, 235), supply(30, 1, 130)]
+  quoted(parts, [including([("R20", 1)]), requiring([("M1", 1)])]).added()
+}
+
+test "the search takes up to four supply models, of up to four slots, if eight of each would do" {
+  expect supplies_for_100_watts([supply(12.5, 4, 900), supply(40, 1, 900)]) == ["1 S75", "1 S30"]
+  expect supplies_for_100_watts([supply(12.4999, 4, 900)]) == ["2 S75"]
+  expect supplies_for_100_watts([supply(12.5, 5, 900)]) == ["2 S75"]
+  expect supplies_for_100_watts([supply(40, 1, 900), supply(50, 1, 900), supply(60, 1, 900)])
+    == ["2 S75"]
+}
+
+test "the supplies on offer don't count toward the limit if no power is lacking" {
+  parts = [rack(30, 100), rack(5, 30), module_of(1), supply(1, 9, 1)]
+  expect quoted(parts, [requiring([("M1", 32)])]).added() == ["1 R30", "1 R5"]
+}
+
+test "huge racks, and huge numbers of them, are searched like any others" {
+  most = Int.max_value()
+  modules = requiring([("M3", 1), ("M2", 2), ("M1", 20)])
+  parts = [rack(1, 1), rack(4, 100), rack(3, 80), module_of(3), module_of(2), module_of(1)]
+  expect quoted(parts[..] + [rack(most, 170)], [modules]).added() == ["1 R{most}"]
+  expect quoted(parts, [including([("R1", most)]), modules]).added() == ["1 R4", "1 R3"]
+}
+
+test "an order whose only way is too dear for 64 bits isn't told that there's no room" {
+  dearest = Money.units(Int.max_value())
+  parts = [
+    never_added(rack(4, 0)),
+    module_of(1, 100),
+    supply(75, 2, dearest),
+    supply(30, 1, dearest),
+  ]
+  expect quoted(parts, [including([("R4", 1)]), requiring([("M1", 1)])]) fails TooLarge {}
 }
 
 // The parts are in the catalog's order. `ordered` has a part for each unit.
