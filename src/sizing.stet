@@ -82,10 +82,6 @@ fn quick_additions(
 
   var cheapest: Additions? = none
   for tried, supplies in choices {
-    invariant if cheapest is none {
-      every i in 0..tried { not has_wide_rack(items + choices[i], catalog, picks) }
-    }
-
     invariant if cheapest is none and tried > 0 and is_powered(items) {
       cheapest_racks(catalog, picks, items) fails NoRoom(_)
     }

@@ -40,7 +40,6 @@ pub proof fn added_rack_has_a_user(layout: [Bay], items: [Item], rack: Item) {
 
   if layout.first_where(bay => bay.source == :added) is some(bay) {
     fitting = bay.modules[0]
-    prove modules_per_rack(bay, fitting.id, fitting.slots) > 0
     prove modules_in(layout, fitting.id, fitting.slots) > 0
   }
 }

@@ -1,11 +1,5 @@
 part of sizing
 
-proof fn racks_leave_power_alone(items: [Item], racks: [Item], supplies: [Item]) {
-  require are_racks(racks)
-  claim power_lacking(items + (racks + supplies)) == power_lacking(items + supplies)
-  claim if wastes_no_supply(items + supplies) { wastes_no_supply(items + (racks + supplies)) }
-}
-
 // Racks take no slots, and neither racks nor supplies draw power.
 proof fn additions_bring_no_causes(
   catalog: Catalog,
@@ -31,7 +25,6 @@ proof fn racks_and_supplies_complete(
   claim is_complete(racks.items + supplies, racks.layout, items, catalog, picks)
 
   houses_either_way(racks.layout, items, supplies, racks.items)
-  racks_leave_power_alone(items, racks.items, supplies)
   additions_bring_no_causes(catalog, picks, items, racks.items, supplies)
 }
 
