@@ -27,7 +27,7 @@ pub data NoRoom { item: Item }
 pub data Batch { slots: Count, count: Count }
 
 // Each module goes into the first rack with room. Those in the batches go first, in that order, and
-// then the rest, widest first. Batches that list each rack's modules in turn give that very layout.
+// then the rest, widest first. Batches that list a packing rack by rack always find room.
 pub fn arrange(items: [Item], batches: [Batch] = []) -> List<Bay> fails NoRoom {
   claim if succeeds { houses(result, items) and is_first_fit(result) }
   claim if fails no_room and batches.is_empty() {

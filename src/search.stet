@@ -7,7 +7,7 @@ import ./amounts { Count }
 import ./items { Item }
 import ./layout { Batch }
 
-// These limits keep the search well under a second.
+// These limits keep the search well under a second. Load has a field for each width.
 pub const most_modules = 32
 pub const most_supplies = 8
 pub const most_slots = 4

@@ -38,7 +38,8 @@ pub fn additions_for(catalog: Catalog, picks: [Pick], items: [Item]) -> Addition
   if is_exact
       and best_additions(catalog, picks, items, supply_mixes(catalog, picks, items, choices))
         is some(best) {
-    // If the quick rule has found the same parts, its layout stands.
+    // If the quick rule has found the same parts, its layout stands. It's only ever cheaper if the
+    // search has slipped.
     if quick is some(same) and (same.items == best.items or is_cheaper(same, best)) { return same }
     return best
   }
