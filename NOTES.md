@@ -1,7 +1,7 @@
 # Notes
 
 ## Open questions
-- **Should the cheapest way lose if the rest of its quote wouldn't fit in 64 bits?** It doesn't. Racks and supplies are chosen by list price alone, so if the cheapest way has a rack with hundreds of trillions of kilograms of copper, or a supply of as many watts, the code is refused as too large, even if the quick rule's way could be priced. Rules 7 and 8 can't both hold there, and this keeps rule 7.
+None.
 
 ## Rules that must always hold
 1. Every module that I'm quoted has a place in a rack that I'm quoted, no rack is overfull, and the supplies cover all the power that's drawn.
@@ -10,8 +10,11 @@
 4. No discount ever reduces the copper surcharge.
 5. The net price is what the lines add up to: hardware, then charges, then each discount on what the last one left, then copper.
 6. Every line of a quote names the characters of the code that caused it.
-7. Within README.md's limit for an ordinary order, no cheaper racks and supplies would house and power my order, and it isn't refused for lack of room if any would.
-8. At any size, a code that README.md's quick rule would price is priced, and its hardware total is no higher.
+7. Within README.md's limit for an ordinary order, no cheaper racks and supplies would house and power my order, and it isn't refused for lack of room if any would. The cheapest way by list price wins, even if its quote is then too large.
+8. At any size, a code that README.md's quick rule would price is priced, and its hardware total is no higher, unless rule 7's way makes its quote too large.
+9. Splitting, merging or reordering an order's entries never changes its total, or how many of each part it delivers.
+10. Every controller in an order has just the parts, layout and copper surcharge that its code gets alone.
+11. An order is priced whole or not at all, and I'm told every faulty line.
 
 ## Other rules
 - A code has to match the catalog exactly, in its case and its separators. Nothing is trimmed.
@@ -26,3 +29,8 @@
 - If the ordered parts can't be housed, the code is refused at the rightmost option that brings the first of them to find no room in the options' own racks, widest first. If no supply may be added, or only the supplies leave no room, it's refused at the rightmost option that draws power. In the second case it names the last supply in the catalog that may be added. An option counts even if its part came included with another.
 - Each charge, each discount and the surcharge is rounded once, to the cent, with halves going up.
 - A quote whose numbers don't fit in 64 bits is refused. A rack or supply whose price wouldn't fit just loses to one whose price does.
+- A malformed line is a fault even if the order has no entries besides, so that exits with 1 and not 2.
+- A quantity may have leading zeros. If nothing follows its space or tab, the code is empty, and is refused like any other.
+- Bytes that aren't UTF-8 are a fault of their own line, and don't make the order unreadable. A carriage return only ends a line if a line feed follows it.
+- A line is too large if one controller's full quote is, its watts included, even with `--csv`. That's judged with the volume discount that all the well-formed lines reach, refused or not. If only an entry's total or a part's units don't fit, the order is too large, and no line is blamed.
+- A volume step of 0% still has its line in the quote.
