@@ -34,6 +34,8 @@ pub type PartKind = catalogs.PartKind
 pub type Group = catalogs.Group
 pub type Option = catalogs.Option
 pub type Discount = catalogs.Discount
+pub type VolumeStep = catalogs.VolumeStep
+pub type Threshold = catalogs.Threshold
 
 // A quote and its lines.
 pub type Terms = quoting.Terms

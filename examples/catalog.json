@@ -43,5 +43,9 @@
   "customers": {
     "acme": [{"name": "Distributor discount", "percent": 25}, {"name": "Project discount", "percent": 5}],
     "brightwater": [{"name": "Framework discount", "percent": 12.5}]
-  }
+  },
+  "volume_discounts": [
+    {"name": "Volume discount", "from": 10, "percent": 3},
+    {"name": "Volume discount", "from": 25, "percent": 6}
+  ]
 }

@@ -1,4 +1,4 @@
-// The user's catalog: the parts, the groups of an order code and the customers' discounts.
+// The user's catalog: the parts, the groups of an order code and the discounts.
 import json { Json }
 import ./amounts { Count, Kilograms, Percent, PercentOff, Price, PricePerKg, Quantity, Watts }
 
@@ -37,6 +37,10 @@ pub data Group { name: Text, prefix: Text = "", repeat: Quantity = 1, options: M
 
 pub data Discount { name: Text, percent: PercentOff }
 
+// A discount for an order of at least `from` controllers. One controller never gets any.
+pub data VolumeStep { name: Text, from: Threshold, percent: PercentOff }
+pub type Threshold = Int where it >= 2
+
 // A catalog as its author wrote it, before it's checked.
 pub data Draft {
   currency: Text,
@@ -44,6 +48,7 @@ pub data Draft {
   parts: Map<Text, Part>,
   groups: List<Group>,
   customers: Map<Text, List<Discount>> = Map(),
+  volume_discounts: List<VolumeStep> = [],
 }
 
 Draft is Json
@@ -55,6 +60,7 @@ pub type Catalog {
   pub readonly parts: Map<Text, Part>,
   pub readonly groups: List<Group>,
   pub readonly customers: Map<Text, List<Discount>>,
+  pub readonly volume_discounts: List<VolumeStep>,
 }
   claim not @groups.is_empty() and every group in @groups { has_one_width(group) }
   claim every group in @groups {
@@ -100,8 +106,12 @@ pub fn Catalog.new(take draft: Draft) -> Catalog fails InvalidCatalog {
     }
   }
 
-  Draft { currency, copper_base_per_kg, parts, groups, customers } = take draft
-  Catalog { currency, copper_base_per_kg, parts, groups, customers }
+  if steps_fault(draft.volume_discounts) is some(fault) {
+    fail InvalidCatalog { message: "volume_discounts: {fault}" }
+  }
+
+  Draft { currency, copper_base_per_kg, parts, groups, customers, volume_discounts } = take draft
+  Catalog { currency, copper_base_per_kg, parts, groups, customers, volume_discounts }
 }
 
 spec fn says_the_same(catalog: Catalog, draft: Draft) -> Bool {
@@ -110,6 +120,13 @@ spec fn says_the_same(catalog: Catalog, draft: Draft) -> Bool {
     and identical(catalog.parts, draft.parts)
     and identical(catalog.groups, draft.groups)
     and identical(catalog.customers, draft.customers)
+    and identical(catalog.volume_discounts, draft.volume_discounts)
+}
+
+// The highest step that an order of this many controllers reaches.
+pub fn Catalog.volume_discount(self, controllers: Count) -> Discount? {
+  step = try @volume_discounts.last_where(each => each.from <= controllers)
+  Discount { name: step.name, percent: step.percent }
 }
 
 pub fn Part.slots_taken(self) -> Count {
@@ -169,6 +186,20 @@ fn Draft.condition_fault(self, condition: Map<Text, List<Text>>) -> Text? {
     if codes.is_empty() { return "it lists no codes of {name}" }
     for code in codes {
       if not group.options.has(code) { return "{name} has no option {code}" }
+    }
+  }
+
+  none
+}
+
+fn steps_fault(steps: [VolumeStep]) -> Text? {
+  for at in 1..steps.size {
+    if steps[at].from <= steps[at - 1].from {
+      return "step {at + 1} doesn't start above the one before"
+    }
+
+    if steps[at].percent < steps[at - 1].percent {
+      return "step {at + 1} has a lower percentage than the one before"
     }
   }
 

@@ -56,3 +56,27 @@ test "a misspelled field, a repeated name or a number out of range is refused" {
   expect fault_after(`"percent": 25`, `"percent": 100.01`).contains("percent")
   expect fault_after(`"DI-16": 1`, `"DI-16": 0`).ends_with(`line 29": must be at least 1`)
 }
+
+test "the highest volume step that's reached applies" {
+  catalog = sample()
+  expect catalog.volume_discount(each(0, 1, 9)) is none
+  expect catalog.volume_discount(each(10, 24)) == Discount { name: "Volume discount", percent: 3 }
+  expect catalog.volume_discount(each(25, Int.max_value()))?.percent == 6
+}
+
+test "a volume step starts at a whole number, at least 2 and above the one before" {
+  expect fault_after(`"from": 10`, "\"from\": {each(2, 24)}") == "accepted"
+  expect fault_after(`"from": 10`, "\"from\": {each(1, 0, -10)}").ends_with("must be at least 2")
+  expect fault_after(`"from": 10,`, each(`"from": 9.5,`, "")).contains("from")
+  expect fault_after(`"from": 25`, "\"from\": {each(10, 9)}")
+    == "volume_discounts: step 2 doesn't start above the one before"
+}
+
+test "a volume step's percentage is from 0 to 100, and no lower than the one before" {
+  expect fault_after(`"percent": 3`, "\"percent\": {each(0, 6)}") == "accepted"
+  expect fault_after(`"percent": 6`, `"percent": 100`) == "accepted"
+  expect fault_after(`"percent": 3`, `"percent": -1`).contains(".percent")
+  expect fault_after(`"percent": 6`, `"percent": 100.01`).contains(".percent")
+  expect fault_after(`"percent": 6`, `"percent": 2.9999`)
+    == "volume_discounts: step 2 has a lower percentage than the one before"
+}
