@@ -6,9 +6,11 @@ import ./src/amounts
 import ./src/catalog as catalogs
 import ./src/configuration
 import ./src/decoding
+import ./src/entries as order_entries
 import ./src/items
 import ./src/layout
 import ./src/lines
+import ./src/ordering
 import ./src/quoting
 import ./src/refusal
 
@@ -17,6 +19,13 @@ pub fn quote(catalog: Catalog, code: Str, terms: Terms) -> Quote fails Refusal |
   claim same as quoting.quote
 
   quoting.quote(catalog, code, terms)
+}
+
+// Prices all of an order or none of it. `terms` has the customer's discounts, and the volume
+// discount follows them. An entry's line number is its place in the list, from 1.
+pub fn quote_order(catalog: Catalog, entries: [Entry], terms: Terms) -> OrderQuote
+    fails FaultyOrder | EmptyOrder | TooLarge {
+  ordering.quote_order(catalog, entries, terms)
 }
 
 // Works out the code's parts and its rack layout, with no prices.
@@ -44,6 +53,13 @@ pub type Line = lines.Line
 pub type Basis = lines.Basis
 pub type Span = refusal.Span
 
+// An order and its prices.
+pub type Entry = order_entries.Entry
+pub type EntryQuantity = order_entries.EntryQuantity
+pub type LineNumber = order_entries.LineNumber
+pub type OrderQuote = ordering.OrderQuote
+pub type Row = ordering.Row
+
 // The controller that's quoted.
 pub type Configuration = configuration.Configuration
 pub type Pick = decoding.Pick
@@ -57,6 +73,10 @@ pub type InvalidCatalog = catalogs.InvalidCatalog
 pub type Refusal = refusal.Refusal
 pub type Reason = refusal.Reason
 pub type TooLarge = amounts.TooLarge
+pub type FaultyOrder = ordering.FaultyOrder
+pub type Fault = ordering.Fault
+pub type Problem = ordering.Problem
+pub type EmptyOrder = ordering.EmptyOrder
 
 // Exact numbers.
 pub type Money = amounts.Money

@@ -1,4 +1,5 @@
 // Turns an order code into a controller that can be built.
+import ./amounts { Watts, add, times }
 import ./catalog { Catalog, has_part }
 import ./compatibility { are_compatible, brought_is_allowed, check_compatible, is_first_objection }
 import ./decoding { Pick, decode, is_first_fault, is_reading_of, is_well_formed }
@@ -99,4 +100,16 @@ pub fn configure(catalog: Catalog, code: Str) -> Configuration {
 
   added = additions_for(catalog, picks, ordered)
   Configuration { code, picks, items: ordered + added.items, layout: added.layout }
+}
+
+pub data Power { drawn: Watts, given: Watts }
+
+pub fn power_of(configuration: Configuration) -> Power {
+  var drawn: Watts = 0, given: Watts = 0
+  for item in configuration.items {
+    drawn = add(drawn, times(item.part.watts_drawn(), item.quantity))
+    given = add(given, times(item.part.watts_given(), item.quantity))
+  }
+
+  Power { drawn, given }
 }

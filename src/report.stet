@@ -1,8 +1,8 @@
 // Writes a quote or a refusal for people to read.
 import printf
 import unicode
-import ./amounts { Fine, Money, add, times }
-import ./configuration { Configuration }
+import ./amounts { Fine, Money }
+import ./configuration { Configuration, power_of }
 import ./layout { Bay }
 import ./lines { Basis, Line }
 import ./quoting { Quote }
@@ -62,13 +62,8 @@ fn bay_row(bay: Bay) -> List<Text> {
 }
 
 fn power_row(configuration: Configuration) -> List<Text> {
-  var drawn: Fine = 0, given: Fine = 0
-  for item in configuration.items {
-    drawn = add(drawn, times(item.part.watts_drawn(), item.quantity))
-    given = add(given, times(item.part.watts_given(), item.quantity))
-  }
-
-  ["Power", "{short(drawn)} of {short(given)} W"]
+  power = power_of(configuration)
+  ["Power", "{short(power.drawn)} of {short(power.given)} W"]
 }
 
 fn short(number: Fine) -> Text { number.text().without_trailing_zeros() }

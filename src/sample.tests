@@ -14,6 +14,12 @@ pub fn sample_with(from: Str, to: Str) -> Catalog {
   Catalog.read(sample_json.replace(from, to))
 }
 
+// The example catalog's text with other volume steps, or with no such field.
+pub fn sample_json_with_steps(steps: Str?) -> Text {
+  (before, _) = sample_json.cut_text(",\n  \"volume_discounts\"")
+  if steps is some(list) { "{before}, \"volume_discounts\": [{list}]}" } else { "{before}}" }
+}
+
 // These parts are named by their sizes, as in R4, M2 and S75.
 pub fn rack(slots: Count, price: Price) -> Part {
   Part { name: "R{slots}", kind: :rack, price, slots }

@@ -1,0 +1,119 @@
+// Prices a whole order, or reports all that's wrong with it.
+import ./amounts { Count, Price, Quantity, TooLarge, add, add_counts, times }
+import ./catalog { Catalog }
+import ./configuration { power_of }
+import ./entries { Entry, EntryQuantity, LineNumber, OrderLine }
+import ./quoting { Quote, Terms, quote }
+import ./refusal { Refusal }
+
+// An entry's prices. All but `total` are for one controller.
+pub data Row {
+  line: LineNumber,
+  quantity: EntryQuantity,
+  code: Text,
+  list_price: Price,
+  discounts: Price,
+  surcharge: Price,
+  net_price: Price,
+  total: Price,
+}
+
+pub data OrderQuote {
+  rows: List<Row>,
+  controllers: Quantity,
+  currency: Text,
+  total: Price,
+  surcharge: Price,          // How much of the total is for copper.
+  quotes: Map<Text, Quote>,  // One controller's, by its code, in order of first appearance.
+}
+
+pub type Problem = malformed | refused(code: Text, refusal: Refusal) | too_large
+pub data Fault { line: LineNumber, problem: Problem }
+
+pub data FaultyOrder { faults: List<Fault> }
+pub data EmptyOrder {}
+
+// An entry's line number is its place in the list.
+pub fn quote_order(catalog: Catalog, entries: [Entry], terms: Terms) -> OrderQuote {
+  quote_lines(catalog, entries.map(entry => OrderLine.entry(entry)), terms)
+}
+
+pub fn quote_lines(catalog: Catalog, lines: [OrderLine], terms: Terms) -> OrderQuote {
+  controllers = count_controllers(lines)
+
+  // Every line is tried before anything is totaled, so that an overflow can't hide a fault.
+  quotes = quote_each_code(catalog, lines, with_volume_discount(terms, catalog, controllers))
+  if controllers == 0 { fail EmptyOrder {} }
+
+  rows = rows_for(lines, quotes)
+  var total: Price = 0, surcharge: Price = 0
+  for row in rows {
+    total = add(total, row.total)
+    surcharge = add(surcharge, times(row.surcharge, row.quantity))
+  }
+
+  OrderQuote { rows, controllers, currency: catalog.currency, total, surcharge, quotes }
+}
+
+fn count_controllers(lines: [OrderLine]) -> Count {
+  var controllers: Count = 0
+  for line in lines {
+    if line is :entry(entry) { controllers = add_counts(controllers, entry.quantity) }
+  }
+
+  controllers
+}
+
+fn with_volume_discount(terms: Terms, catalog: Catalog, controllers: Count) -> Terms {
+  discount = catalog.volume_discount(controllers) else return terms
+  Terms { ..terms, discounts: terms.discounts + [discount] }
+}
+
+fn quote_each_code(catalog: Catalog, lines: [OrderLine], terms: Terms) -> Map<Text, Quote> {
+  var quotes = Map<Text, Quote>(), faults = List<Fault>()
+  for at, line in lines {
+    if line is :malformed { faults.push(Fault { line: at + 1, problem: :malformed }) }
+    :entry(entry) = line else continue
+    if quotes.has(entry.code) { continue }
+
+    quotes[entry.code] = full_quote(catalog, entry.code, terms) catch e {
+      problem: Problem = match e {
+        Refusal(refusal) => :refused(entry.code, refusal)
+        TooLarge(_) => :too_large
+      }
+
+      faults.push(Fault { line: at + 1, problem })
+      continue
+    }
+  }
+
+  if not faults.is_empty() { fail FaultyOrder { faults } }
+  quotes
+}
+
+// A full quote shows the controller's watts, so a code gets no price unless those fit too.
+fn full_quote(catalog: Catalog, code: Str, terms: Terms) -> Quote {
+  priced = quote(catalog, code, terms)
+  _ = power_of(priced.configuration)
+  priced
+}
+
+fn rows_for(lines: [OrderLine], quotes: Map<Text, Quote>) -> List<Row> {
+  var rows = List<Row>()
+  for at, line in lines {
+    :entry(entry) = line else continue
+    priced = quotes.get(entry.code) else panic("every entry's code was quoted")
+    rows.push(Row {
+      line: at + 1,
+      quantity: entry.quantity,
+      code: entry.code,
+      list_price: priced.list_price,
+      discounts: priced.list_price - priced.discounted_price,
+      surcharge: priced.net_price - priced.discounted_price,
+      net_price: priced.net_price,
+      total: times(priced.net_price, entry.quantity),
+    })
+  }
+
+  rows
+}

@@ -1,0 +1,105 @@
+import ./refusal { Span }
+import ./sample {
+  catalog_of, module_of, rack, requiring, sample, sample_json_with_steps, sample_with, supply,
+}
+
+const kit = "RC5-K1D-DRDX-1B"
+const motion = "RC5-C2A-MMRR-1B"
+const plain = "RC5-C1A-DXXX-00"
+
+const list_terms = Terms { copper_per_kg: 9.20 }
+
+fn acme() -> Terms {
+  Terms { ..list_terms, discounts: sample().customers.get("acme") else panic("it's a customer") }
+}
+
+fn order_of(entries: [(EntryQuantity, Str)]) -> List<Entry> {
+  entries.map(((quantity, code)) => Entry { quantity, code })
+}
+
+test "below the first step, each controller has the quote that its code gets alone" {
+  (quantity, total) = each((1, "1188.79"), (9, "10699.11"))
+  order = quote_order(sample(), [Entry { quantity, code: kit }], acme())
+  expect order.total.text() == total
+  expect order.quotes.values() == [quote(sample(), kit, acme())]
+}
+
+test "different codes reach a step together, and it follows the customer's discounts" {
+  order = quote_order(sample(), order_of([(6, kit), (4, motion)]), acme())
+  expect order.rows.map(row => "{row.line} {row.net_price} {row.total}")
+    == ["1 1153.34 6920.04", "2 2899.42 11597.68"]
+  expect order.controllers == 10 and order.currency == "EUR"
+  expect order.total == 18517.72 and order.surcharge == 100.94
+
+  steps = order.quotes.values().map(priced => priced.discounts[2])
+  expect steps.map(line => line.amount) == [-35.45, -89.22]
+  expect steps.map(line => line.basis) == [:share(3, 1181.82), :share(3, 2973.86)]
+  for line in steps {
+    expect line.name == "Volume discount" and line.causes == [Span { start: 0, end: 15 }]
+  }
+}
+
+test "only the highest step applies, even with no customer" {
+  (quantity, prices) = each(
+    (24, "1065.26 25566.24 111.84"),
+    (25, "1032.46 25811.50 116.50"),
+    (1_000_000, "1032.46 1032460000.00 4660000.00"),
+  )
+  order = quote_order(sample(), [Entry { quantity, code: plain }], list_terms)
+  expect "{order.rows[0].net_price} {order.total} {order.surcharge}" == prices
+}
+
+test "controllers share no slots, power or included parts" {
+  entries = order_of([(1, "RC5-K1D-XXXX-00"), (1, "RC5-C1D-DXXX-00")])
+  order = quote_order(sample(), entries, list_terms)
+  expect order.rows.map(row => row.net_price) == [853.85, 1117.29]
+  expect order.total == 1971.14
+}
+
+test "a step of 100% leaves the surcharge" {
+  catalog = Catalog.read(sample_json_with_steps(`{"name": "Gift", "from": 2, "percent": 100}`))
+  order = quote_order(catalog, order_of([(2, kit)]), acme())
+  expect order.total == 13.94 and order.surcharge == 13.94
+}
+
+test "a catalog needs no volume discounts" {
+  catalog = Catalog.read(each(sample_json_with_steps(none), sample_json_with_steps("")))
+  expect quote_order(catalog, order_of([(6, kit), (4, motion)]), acme()).total == 19087.30
+}
+
+test "an order needs an entry" {
+  expect quote_order(sample(), [], list_terms) fails EmptyOrder {}
+}
+
+fn faults_of(catalog: Catalog, entries: [(EntryQuantity, Str)]) -> List<Fault> {
+  _ = quote_order(catalog, order_of(entries), list_terms) catch FaultyOrder(e) { return e.faults }
+  []
+}
+
+test "a refused code is reported on each of its lines" {
+  wrong = "RC5-C1A-DZXX-00"
+  refusal = Refusal { at: Span { start: 9, end: 10 }, reason: :unknown_option("I/O", "Z") }
+  expect faults_of(sample(), [(1, wrong), (2, kit), (3, wrong)])
+    == [1, 3].map(line => Fault { line, problem: :refused(wrong, refusal) })
+}
+
+test "totals that don't fit are refused, however the order is split" {
+  dear = sample_with("145.00", "90000000000000000.00")
+  expect quote_order(dear, order_of([(1, plain)]), list_terms).total == 90000000000000953.06
+  expect quote_order(dear, order_of([(2, plain)]), list_terms) fails TooLarge {}
+  expect quote_order(dear, order_of([(1, plain), (1, plain)]), list_terms) fails TooLarge {}
+}
+
+test "a total that doesn't fit hides no fault, and a code that's too large is one" {
+  dear = sample_with("145.00", "90000000000000000.00")
+  expect faults_of(dear, [(2, plain), (1, "RC5-C1A-DDXX-00")])
+    == [Fault { line: 2, problem: :too_large }]
+}
+
+test "a code whose watts don't fit is a faulty line" {
+  // It takes both supplies to power the module, and together they give too many watts.
+  parts = [rack(4, 1), module_of(1, 600_000_000_000_000), supply(500_000_000_000_000, 1, 1)]
+  catalog = catalog_of(parts, [requiring([("M1", 1)])])
+  expect quote(catalog, "A", list_terms).net_price == 13
+  expect faults_of(catalog, [(1, "A")]) == [Fault { line: 1, problem: :too_large }]
+}
