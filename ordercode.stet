@@ -11,6 +11,7 @@ import ./src/items
 import ./src/layout
 import ./src/lines
 import ./src/ordering
+import ./src/parts_list
 import ./src/quoting
 import ./src/refusal
 
@@ -59,6 +60,7 @@ pub type EntryQuantity = order_entries.EntryQuantity
 pub type LineNumber = order_entries.LineNumber
 pub type OrderQuote = ordering.OrderQuote
 pub type Row = ordering.Row
+pub type PartTotal = parts_list.PartTotal
 
 // The controller that's quoted.
 pub type Configuration = configuration.Configuration

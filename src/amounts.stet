@@ -18,6 +18,10 @@ pub data TooLarge {}
 
 pub fn add_counts(a: Count, b: Count) -> Count { a.checked_add(b) else fail TooLarge {} }
 
+pub fn times_count(each: Count, count: Count) -> Count {
+  each.checked_mul(count) else fail TooLarge {}
+}
+
 pub fn add<D: Decimal>(a: D, b: D) -> D { a.checked_add(b) else fail TooLarge {} }
 
 pub fn times<D: Decimal>(each: D, count: Count) -> D {

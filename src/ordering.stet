@@ -3,6 +3,7 @@ import ./amounts { Count, Price, Quantity, TooLarge, add, add_counts, times }
 import ./catalog { Catalog }
 import ./configuration { power_of }
 import ./entries { Entry, EntryQuantity, LineNumber, OrderLine }
+import ./parts_list { PartTotal, list_parts }
 import ./quoting { Quote, Terms, quote }
 import ./refusal { Refusal }
 
@@ -23,7 +24,8 @@ pub data OrderQuote {
   controllers: Quantity,
   currency: Text,
   total: Price,
-  surcharge: Price,          // How much of the total is for copper.
+  surcharge: Price,  // How much of the total is for copper.
+  parts: List<PartTotal>,
   quotes: Map<Text, Quote>,  // One controller's, by its code, in order of first appearance.
 }
 
@@ -52,7 +54,8 @@ pub fn quote_lines(catalog: Catalog, lines: [OrderLine], terms: Terms) -> OrderQ
     surcharge = add(surcharge, times(row.surcharge, row.quantity))
   }
 
-  OrderQuote { rows, controllers, currency: catalog.currency, total, surcharge, quotes }
+  parts = list_parts(catalog, lines, quotes)
+  OrderQuote { rows, controllers, currency: catalog.currency, total, surcharge, parts, quotes }
 }
 
 fn count_controllers(lines: [OrderLine]) -> Count {

@@ -1,3 +1,4 @@
+import ./catalog { Part }
 import ./refusal { Span }
 import ./sample {
   catalog_of, module_of, rack, requiring, sample, sample_json_with_steps, sample_with, supply,
@@ -39,6 +40,22 @@ test "different codes reach a step together, and it follows the customer's disco
   }
 }
 
+test "the parts list has each delivered part once, in the catalog's order" {
+  order = quote_order(sample(), order_of([(6, kit), (4, motion)]), acme())
+  expect order.parts.map(part => "{part.id} {part.units} {part.included} {part.lines}") == [
+    "CPU-1 6 6 [1]",
+    "CPU-2 4 0 [2]",
+    "DI-16 12 0 [1]",
+    "RO-8 14 0 [1, 2]",
+    "AX-2 8 0 [2]",
+    "TB-20 42 12 [1, 2]",
+    "RACK-4 16 6 [1, 2]",
+    "RACK-9 4 0 [2]",
+    "PS-AC75 4 0 [2]",
+    "PS-DC40 6 6 [1]",
+  ]
+}
+
 test "only the highest step applies, even with no customer" {
   (quantity, prices) = each(
     (24, "1065.26 25566.24 111.84"),
@@ -54,6 +71,13 @@ test "controllers share no slots, power or included parts" {
   order = quote_order(sample(), entries, list_terms)
   expect order.rows.map(row => row.net_price) == [853.85, 1117.29]
   expect order.total == 1971.14
+  expect order.parts.has(PartTotal {
+    id: "TB-20",
+    name: "20-pin connector",
+    units: 3,
+    included: 2,
+    lines: [1, 2],
+  })
 }
 
 test "a step of 100% leaves the surcharge" {
@@ -88,6 +112,14 @@ test "totals that don't fit are refused, however the order is split" {
   expect quote_order(dear, order_of([(1, plain)]), list_terms).total == 90000000000000953.06
   expect quote_order(dear, order_of([(2, plain)]), list_terms) fails TooLarge {}
   expect quote_order(dear, order_of([(1, plain), (1, plain)]), list_terms) fails TooLarge {}
+}
+
+test "units that don't fit are refused, even if they cost nothing" {
+  screw = Part { name: "Screw", kind: :accessory, price: 0 }
+  catalog = catalog_of([screw], [requiring([("Screw", Int.max_value())])])
+  expect quote_order(catalog, order_of([(1, "A")]), list_terms).parts[0].units == Int.max_value()
+  expect quote_order(catalog, order_of([(2, "A")]), list_terms) fails TooLarge {}
+  expect quote_order(catalog, order_of([(1, "A"), (1, "A")]), list_terms) fails TooLarge {}
 }
 
 test "a total that doesn't fit hides no fault, and a code that's too large is one" {
