@@ -29,6 +29,12 @@ pub fn quote_order(catalog: Catalog, entries: [Entry], terms: Terms) -> OrderQuo
   ordering.quote_order(catalog, entries, terms)
 }
 
+// The same for an order's text, in which each line has a quantity, one space or tab, and a code.
+pub fn quote_order_text(catalog: Catalog, source: [u8], terms: Terms) -> OrderQuote
+    fails FaultyOrder | EmptyOrder | TooLarge {
+  ordering.quote_order_text(catalog, source, terms)
+}
+
 // Works out the code's parts and its rack layout, with no prices.
 pub fn configure(catalog: Catalog, code: Str) -> Configuration fails Refusal | TooLarge {
   claim same as configuration.configure

@@ -2,7 +2,7 @@
 import ./amounts { Count, Price, Quantity, TooLarge, add, add_counts, times }
 import ./catalog { Catalog }
 import ./configuration { power_of }
-import ./entries { Entry, EntryQuantity, LineNumber, OrderLine }
+import ./entries { Entry, EntryQuantity, LineNumber, OrderLine, read_lines }
 import ./parts_list { PartTotal, list_parts }
 import ./quoting { Quote, Terms, quote }
 import ./refusal { Refusal }
@@ -40,7 +40,11 @@ pub fn quote_order(catalog: Catalog, entries: [Entry], terms: Terms) -> OrderQuo
   quote_lines(catalog, entries.map(entry => OrderLine.entry(entry)), terms)
 }
 
-pub fn quote_lines(catalog: Catalog, lines: [OrderLine], terms: Terms) -> OrderQuote {
+pub fn quote_order_text(catalog: Catalog, source: [u8], terms: Terms) -> OrderQuote {
+  quote_lines(catalog, read_lines(source), terms)
+}
+
+fn quote_lines(catalog: Catalog, lines: [OrderLine], terms: Terms) -> OrderQuote {
   controllers = count_controllers(lines)
 
   // Every line is tried before anything is totaled, so that an overflow can't hide a fault.

@@ -93,6 +93,24 @@ test "a catalog needs no volume discounts" {
 
 test "an order needs an entry" {
   expect quote_order(sample(), [], list_terms) fails EmptyOrder {}
+  expect quote_order_text(sample(), each("", "\u{feff}", "\n \t\n"), list_terms) fails EmptyOrder {}
+}
+
+test "a malformed line is reported even if there's no entry" {
+  expect quote_order_text(sample(), "\n1000001 {plain}", list_terms) fails FaultyOrder {
+    faults: [Fault { line: 2, problem: :malformed }],
+  }
+}
+
+test "blank lines count in line numbers, and a repeated code is quoted once" {
+  source = "\u{feff}2\t{kit}\r\n\r\n4\t{motion}\r\n4\t{kit}"
+  order = quote_order_text(sample(), source, acme())
+  merged = quote_order(sample(), order_of([(6, kit), (4, motion)]), acme())
+  expect order.rows.map(row => row.line) == [1, 3, 4]
+  expect order.total == 18517.72
+  expect order.parts.map(part => part.units) == merged.parts.map(part => part.units)
+  expect order.parts.any(part => part.id == "TB-20" and part.lines == [1, 3, 4])
+  expect order.quotes.keys() == [kit, motion]
 }
 
 fn faults_of(catalog: Catalog, entries: [(EntryQuantity, Str)]) -> List<Fault> {
