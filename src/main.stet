@@ -1,22 +1,29 @@
-// The command that drives the library. It exits with 1 if the code gets no price, with 2 if the
-// arguments or the catalog are wrong, and with 3 if the quote can't be written.
+// The command that drives the library. It exits with 1 if the code or the order gets no price, with
+// 2 if the arguments or the catalog are wrong or the order is unreadable or empty, and with 3 if
+// the quote can't be written.
 import cli
 import io
-import ordercode { Catalog, PricePerKg, Refusal, Terms, TooLarge, quote }
+import ordercode {
+  Catalog, EmptyOrder, FaultyOrder, PricePerKg, Refusal, Terms, TooLarge, quote, quote_order_text,
+}
 import system
-import ./report { quote_text, refusal_text }
+import ./report { fault_text, order_text, quote_text, quote_too_large, refusal_text }
 
-// Prices a controller's order code.
+// Prices a controller's order code, or a whole order.
 data Arguments {
   catalog: cli.File,   // the catalog, in JSON
-  code: Text,          // the order code
+  code: Text?,         // the order code, unless there's --order
+  order: cli.File?,    // an order, with a quantity and a code on each line
   copper: PricePerKg,  // today's price for a kilogram of copper
   customer: Text?,     // whose discounts to give, if anyone's
 }
+  where code is none or order is none, "CODE can't be combined with --order",
+    code is not none or order is not none, "CODE or --order is needed"
 
 Arguments is cli.Cli {
   catalog as "CATALOG"
   code as "CODE"
+  order as "--order FILE"
   copper as "--copper PRICE"
   customer as "--customer ID"
 }
@@ -30,12 +37,33 @@ fn print_quote(catalog: Catalog, code: Str, terms: Terms) -> u8 {
   text = quote_text(quote(catalog, code, terms)) catch e {
     match e {
       Refusal(refusal) => io.print_error("ordercode: {refusal_text(refusal, code)}")
-      TooLarge(_) => io.print_error("ordercode: the quote's numbers are too large")
+      TooLarge(_) => io.print_error("ordercode: {quote_too_large}")
     }
 
     return 1
   }
 
+  print_text(text)
+}
+
+fn print_order(catalog: Catalog, path: Path, terms: Terms) -> u8 {
+  source = io.read(path) catch e { return report_error(2, "{e}") }
+  text = order_text(quote_order_text(catalog, source, terms)) catch e {
+    match e {
+      EmptyOrder(_) => return report_error(2, "the order has no entries")
+      FaultyOrder(order) => for fault in order.faults {
+        io.print_error("ordercode: {fault_text(fault)}")
+      }
+      TooLarge(_) => io.print_error("ordercode: the order's totals are too large")
+    }
+
+    return 1
+  }
+
+  print_text(text)
+}
+
+fn print_text(text: Str) -> u8 {
   io.write_stdout(text) catch e { return report_error(3, "the quote is incomplete: {e}") }
   0
 }
@@ -51,5 +79,6 @@ fn main() -> u8 {
       catalog.customers.get(id) else return report_error(2, "there's no customer {id}")
   }
 
-  print_quote(catalog, arguments.code, terms)
+  if arguments.order is some(file) { return print_order(catalog, file.path(), terms) }
+  print_quote(catalog, arguments.code else panic("there's a code or an order"), terms)
 }

@@ -1,8 +1,10 @@
 // These tests run the real main on a simulated machine.
-import server/scenarios { CommandResult, run_command }
-import ./sample { sample_json }
+import server/scenarios { CommandResult, run_command, write_file }
+import ./sample { sample_json, sample_json_with_steps }
 
 const sample_quote: Str = embed "../examples/quote.txt"
+const sample_order: Str = embed "../examples/order.txt"
+const sample_order_quote: Str = embed "../examples/order_quote.txt"
 
 fn with_tool(scene: fn()) {
   huge = sample_json.replace("145.00", "90000000000000000.00")
@@ -53,5 +55,90 @@ test "a wrong catalog, customer or copper price exits with 2" with scenarios {
     expect run_command("catalog RC5") == failure(2, "--copper is needed (see --help)")
     expect run_command("catalog RC5 --copper -1")
       == failure(2, "--copper must be at least 0 (see --help)")
+  })
+}
+
+fn run_order(order: Str, arguments: Str = "catalog") -> CommandResult {
+  write_file("order", order)
+  run_command("{arguments} --order order --copper 9.20")
+}
+
+test "an order shows its rows, totals, parts and quotes" with scenarios {
+  with_tool(() => {
+    expect run_order(sample_order, "catalog --customer acme")
+      == CommandResult { stdout: sample_order_quote }
+  })
+}
+
+test "below the first step, an order ends with the text that its code gets alone" with scenarios {
+  with_tool(() => {
+    expect run_order("{each(1, 9)} RC5-K1D-DRDX-1B", "catalog --customer acme").stdout
+      .ends_with("\n\n{sample_quote}")
+  })
+}
+
+test "every faulty line is reported, and nothing is priced" with scenarios {
+  order = """
+    2 RC5-K1D-DRDX-1B
+    12 RC5-K1A-DRDX-1B
+
+    0 RC5-C1A-DXXX-00
+    3 RC5-C1A-DZXX-00
+    RC5-C1A-DXXX-00
+    """
+  malformed = "malformed: expected a quantity from 1 to 1000000, one space or tab, and a code"
+  with_tool(() => {
+    expect run_order(order) == failure(1, """
+      line 2: position 7: "230 V AC" can't be combined with "Starter kit" at position 5-6
+        RC5-K1A-DRDX-1B
+              ^
+      ordercode: line 4: {malformed}
+      ordercode: line 5: position 10: "Z" is no option for I/O
+        RC5-C1A-DZXX-00
+                 ^
+      ordercode: line 6: {malformed}
+      """)
+  })
+}
+
+test "an order that's too large exits with 1" with scenarios {
+  with_tool(() => {
+    expect run_order("2 RC5-C1A-DXXX-00", "huge") == failure(1, "the order's totals are too large")
+    expect run_order("2 RC5-C1A-DXXX-00\n1 RC5-C1A-DDXX-00", "huge")
+      == failure(1, "line 2: the quote's numbers are too large")
+  })
+}
+
+test "an unreadable or empty order exits with 2" with scenarios {
+  with_tool(() => {
+    expect run_command("catalog --order x --copper 9") == failure(2, `"x": no such file or folder`)
+    expect run_order(each("", "\n\n", " \t\r\n")) == failure(2, "the order has no entries")
+  })
+}
+
+test "both a code and an order, or neither, exits with 2" with scenarios {
+  with_tool(() => {
+    expect run_order(sample_order, "catalog RC5-K1D-DRDX-1B")
+      == failure(2, "CODE can't be combined with --order (see --help)")
+    expect run_command("catalog --copper 9") == failure(2, "CODE or --order is needed (see --help)")
+  })
+}
+
+test "wrong volume steps exit with 2" with scenarios {
+  (steps, message) = each(
+    (`{"name": "V", "from": 1, "percent": 3}`, "must be at least 2"),
+    (
+      `{"name": "V", "from": 10, "percent": 3}, {"name": "V", "from": 10, "percent": 6}`,
+      "step 2 doesn't start above the one before",
+    ),
+    (
+      `{"name": "V", "from": 10, "percent": 6}, {"name": "V", "from": 25, "percent": 3}`,
+      "step 2 has a lower percentage than the one before",
+    ),
+  )
+  with_tool(() => {
+    write_file("wrong", sample_json_with_steps(steps))
+    ran = run_order(sample_order, "wrong")
+    expect ran.exit_code == 2 and ran.stdout == "" and ran.stderr.ends_with("{message}\n")
   })
 }

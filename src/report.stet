@@ -1,12 +1,16 @@
-// Writes a quote or a refusal for people to read.
+// Writes a quote, an order or a refusal for people to read.
 import printf
 import unicode
 import ./amounts { Fine, Money }
 import ./configuration { Configuration, power_of }
 import ./layout { Bay }
 import ./lines { Basis, Line }
+import ./ordering { Fault, OrderQuote, Row }
+import ./parts_list { PartTotal }
 import ./quoting { Quote }
 import ./refusal { Refusal }
+
+pub const quote_too_large = "the quote's numbers are too large"
 
 pub fn quote_text(quote: Quote) -> Text {
   code = quote.configuration.code
@@ -28,6 +32,75 @@ pub fn refusal_text(refusal: Refusal, code: Str) -> Text {
   [refusal.message(), "  {code}", "  {marks}"]
     .map(line => printf.replace_control_chars(line))
     .join("\n")
+}
+
+pub fn order_text(order: OrderQuote) -> Text {
+  var sections: List<Text> = [
+    entries_table(order.rows),
+    totals_table(order),
+    parts_table(order.parts),
+  ]
+  for _, quote in order.quotes { sections.push(quote_text(quote)) }
+  sections.join("\n")
+}
+
+pub fn fault_text(fault: Fault) -> Text {
+  why: Text = match fault.problem {
+    :malformed => "malformed: expected a quantity from 1 to 1000000, one space or tab, and a code"
+    :refused(code, refusal) => refusal_text(refusal, code)
+    :too_large => quote_too_large
+  }
+
+  "line {fault.line}: {why}"
+}
+
+fn entries_table(rows: [Row]) -> Text {
+  header: List<Text> = [
+    "Line", "Quantity", "Code", "List", "Discounts", "Surcharge", "Net", "Total",
+  ]
+  unicode.format_table([header] + rows.map(entry_cells), [
+    :right,
+    :right,
+    :left,
+    :right,
+    :right,
+    :right,
+    :right,
+    :right,
+  ])
+}
+
+fn entry_cells(row: Row) -> List<Text> {
+  [
+    "{row.line}",
+    "{row.quantity}",
+    row.code,
+    row.list_price.text(),
+    row.discounts.text(),
+    row.surcharge.text(),
+    row.net_price.text(),
+    row.total.text(),
+  ]
+}
+
+fn totals_table(order: OrderQuote) -> Text {
+  rows: List<List<Text>> = [
+    ["Controllers", "{order.controllers}"],
+    ["Order total", order.total.text(), order.currency],
+    ["Of which copper surcharge", order.surcharge.text(), order.currency],
+  ]
+
+  unicode.format_table(rows, [:left, :right])
+}
+
+fn parts_table(parts: [PartTotal]) -> Text {
+  var rows: List<List<Text>> = [["Part", "Name", "Units", "Included", "Lines"]]
+  for part in parts {
+    lines = part.lines.map(line => "{line}").join(", ")
+    rows.push([part.id, part.name, "{part.units}", "{part.included}", lines])
+  }
+
+  unicode.format_table(rows, [:left, :left, :right, :right])
 }
 
 fn section(lines: [Line], total_name: Str, total: Money, code: Str) -> List<List<Text>> {
