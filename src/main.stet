@@ -7,7 +7,7 @@ import ordercode {
   Catalog, EmptyOrder, FaultyOrder, PricePerKg, Refusal, Terms, TooLarge, quote, quote_order_text,
 }
 import system
-import ./report { fault_text, order_text, quote_text, quote_too_large, refusal_text }
+import ./report { fault_text, order_csv, order_text, quote_text, quote_too_large, refusal_text }
 
 // Prices a controller's order code, or a whole order.
 data Arguments {
@@ -16,9 +16,11 @@ data Arguments {
   order: cli.File?,    // an order, with a quantity and a code on each line
   copper: PricePerKg,  // today's price for a kilogram of copper
   customer: Text?,     // whose discounts to give, if anyone's
+  csv: Bool,           // print only the order's rows, as CSV
 }
   where code is none or order is none, "CODE can't be combined with --order",
-    code is not none or order is not none, "CODE or --order is needed"
+    code is not none or order is not none, "CODE or --order is needed",
+    not csv or order is not none, "--csv needs --order"
 
 Arguments is cli.Cli {
   catalog as "CATALOG"
@@ -46,12 +48,15 @@ fn print_quote(catalog: Catalog, code: Str, terms: Terms) -> u8 {
   print_text(text)
 }
 
-fn print_order(catalog: Catalog, path: Path, terms: Terms) -> u8 {
+fn print_order(catalog: Catalog, path: Path, terms: Terms, as_csv: Bool) -> u8 {
   source = io.read(path) catch e { return report_error(2, "{e}") }
-  text = order_text(quote_order_text(catalog, source, terms)) catch e {
+  text = {
+    order = quote_order_text(catalog, source, terms)
+    if as_csv { order_csv(order) } else { order_text(order) }
+  } catch e {
     match e {
       EmptyOrder(_) => return report_error(2, "the order has no entries")
-      FaultyOrder(order) => for fault in order.faults {
+      FaultyOrder(faulty) => for fault in faulty.faults {
         io.print_error("ordercode: {fault_text(fault)}")
       }
       TooLarge(_) => io.print_error("ordercode: the order's totals are too large")
@@ -79,6 +84,9 @@ fn main() -> u8 {
       catalog.customers.get(id) else return report_error(2, "there's no customer {id}")
   }
 
-  if arguments.order is some(file) { return print_order(catalog, file.path(), terms) }
+  if arguments.order is some(file) {
+    return print_order(catalog, file.path(), terms, arguments.csv)
+  }
+
   print_quote(catalog, arguments.code else panic("there's a code or an order"), terms)
 }

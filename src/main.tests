@@ -77,6 +77,40 @@ test "below the first step, an order ends with the text that its code gets alone
   })
 }
 
+test "--csv prints only the rows" with scenarios {
+  order = "\u{feff}2\tRC5-K1D-DRDX-1B\r\n\r\n4\tRC5-C2A-MMRR-1B\r\n4\tRC5-K1D-DRDX-1B"
+  rows = """
+    line,quantity,code,list,discounts,surcharge,net,total
+    1,2,RC5-K1D-DRDX-1B,1658.69,512.32,6.97,1153.34,2306.68
+    3,4,RC5-C2A-MMRR-1B,4173.84,1289.20,14.78,2899.42,11597.68
+    4,4,RC5-K1D-DRDX-1B,1658.69,512.32,6.97,1153.34,4613.36
+    """
+  with_tool(() => {
+    expect run_order(order, "catalog --customer acme --csv") == CommandResult { stdout: "{rows}\n" }
+  })
+}
+
+test "--csv quotes just the codes with a comma or a double quote" with scenarios {
+  (in_json, prefix, cell) = each(
+    (`"R,"`, `R,`, `"R,C1A-DXXX-00"`),
+    (`"R\""`, `R"`, `"R""C1A-DXXX-00"`),
+    (`" R;'"`, ` R;'`, ` R;'C1A-DXXX-00`),
+    (`"-"`, `-`, `-C1A-DXXX-00`),
+  )
+  with_tool(() => {
+    write_file("odd", sample_json.replace(`"RC5-"`, in_json))
+    expect run_order("1 {prefix}C1A-DXXX-00", "odd --csv").stdout.lines()[1..]
+      == ["1,1,{cell},1093.40,0.00,4.66,1098.06,1098.06"]
+  })
+}
+
+test "--csv with a single code exits with 2" with scenarios {
+  with_tool(() => {
+    expect run_command("catalog RC5-K1D-DRDX-1B --copper 9 --csv")
+      == failure(2, "--csv needs --order (see --help)")
+  })
+}
+
 test "every faulty line is reported, and nothing is priced" with scenarios {
   order = """
     2 RC5-K1D-DRDX-1B
@@ -88,7 +122,7 @@ test "every faulty line is reported, and nothing is priced" with scenarios {
     """
   malformed = "malformed: expected a quantity from 1 to 1000000, one space or tab, and a code"
   with_tool(() => {
-    expect run_order(order) == failure(1, """
+    expect run_order(order, each("catalog", "catalog --csv")) == failure(1, """
       line 2: position 7: "230 V AC" can't be combined with "Starter kit" at position 5-6
         RC5-K1A-DRDX-1B
               ^
@@ -103,8 +137,10 @@ test "every faulty line is reported, and nothing is priced" with scenarios {
 
 test "an order that's too large exits with 1" with scenarios {
   with_tool(() => {
-    expect run_order("2 RC5-C1A-DXXX-00", "huge") == failure(1, "the order's totals are too large")
-    expect run_order("2 RC5-C1A-DXXX-00\n1 RC5-C1A-DDXX-00", "huge")
+    arguments = each("huge", "huge --csv")
+    expect run_order("2 RC5-C1A-DXXX-00", arguments)
+      == failure(1, "the order's totals are too large")
+    expect run_order("2 RC5-C1A-DXXX-00\n1 RC5-C1A-DDXX-00", arguments)
       == failure(1, "line 2: the quote's numbers are too large")
   })
 }

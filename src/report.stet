@@ -1,4 +1,5 @@
-// Writes a quote, an order or a refusal for people to read.
+// Writes a quote, an order or a refusal for people to read, and an order's rows as CSV.
+import csv
 import printf
 import unicode
 import ./amounts { Fine, Money }
@@ -42,6 +43,12 @@ pub fn order_text(order: OrderQuote) -> Text {
   ]
   for _, quote in order.quotes { sections.push(quote_text(quote)) }
   sections.join("\n")
+}
+
+pub fn order_csv(order: OrderQuote) -> Text {
+  var text = "line,quantity,code,list,discounts,surcharge,net,total\n"
+  for row in order.rows { csv.add_exact_row(edit text, entry_cells(row), ',', :lf) }
+  text
 }
 
 pub fn fault_text(fault: Fault) -> Text {
