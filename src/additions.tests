@@ -176,6 +176,13 @@ test "an order whose only way is too dear for 64 bits isn't told that there's no
   expect quoted(parts, [including([("R4", 1)]), requiring([("M1", 1)])]) fails TooLarge {}
 }
 
+test "the cheapest way wins, even if its quote is then too large" {
+  heavy = Part { ..rack(1, 1), copper_kg: 900_000_000_000_000 }
+  options = [requiring([("M1", 2)])]
+  expect quoted([never_added(heavy), rack(2, 5), module_of(1)], options).added() == ["1 R2"]
+  expect quoted([heavy, rack(2, 5), module_of(1)], options) fails TooLarge {}
+}
+
 // The parts are in the catalog's order. `ordered` has a part for each unit.
 data Order { parts: List<Part>, ordered: List<Part> }
 
