@@ -10,7 +10,8 @@ cp "$library/examples/catalog.json" src/catalog.json
 
 cat > src/pricing.tests <<'END'
 import sales/ordercode {
-  Catalog, Discount, InvalidCatalog, Line, Refusal, Terms, TooLarge, configure, quote,
+  Catalog, Discount, EmptyOrder, Entry, Fault, FaultyOrder, InvalidCatalog, Line, Refusal, Terms,
+  TooLarge, configure, quote, quote_order, quote_order_text,
 }
 
 const source: Str = embed "catalog.json"
@@ -43,6 +44,18 @@ test "a caller can tell the failures apart" {
   expect Catalog.read("") fails InvalidCatalog { .. }
   expect quote(dear, "RC5-C1A-XXXX-000", terms) fails Refusal { reason: :left_over, .. }
   expect quote(dear, "RC5-C1A-DDXX-00", terms) fails TooLarge {}
+}
+
+test "an order is priced, or its faults are listed" {
+  catalog = Catalog.read(source)
+  terms = Terms { copper_per_kg: 9.20 }
+  order = quote_order(catalog, [Entry { quantity: 25, code: "RC5-C1A-DXXX-00" }], terms)
+  expect order.total == 25811.50 and order.rows[0].net_price == 1032.46
+  expect order.parts[0].id == "CPU-1" and order.parts[0].units == 25
+  expect order.quotes.get("RC5-C1A-DXXX-00")?.net_price == 1032.46
+  expect quote_order(catalog, [], terms) fails EmptyOrder {}
+  expect quote_order_text(catalog, "25", terms)
+    fails FaultyOrder { faults: [Fault { line: 1, problem: :malformed }] }
 }
 END
 

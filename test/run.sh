@@ -22,6 +22,9 @@ expect_text() {
 expect_exit 0 "$PROGRAM" "$examples/catalog.json" RC5-K1D-DRDX-1B --copper 9.20 --customer acme
 diff "$examples/quote.txt" out
 
+expect_exit 0 "$PROGRAM" "$examples/catalog.json" --order "$examples/order.txt" --copper 9.20 --customer acme
+diff "$examples/order_quote.txt" out
+
 expect_exit 1 "$PROGRAM" "$examples/catalog.json" RC5-K1A-DRDX-1B --copper 9.20
 expect_text err 'position 7'
 
@@ -32,6 +35,7 @@ expect_text err 'no such file or folder'
 if [ -w /dev/full ]; then
   expect_exit 3 sh -c '"$@" > /dev/full' sh "$PROGRAM" "$examples/catalog.json" RC5-K1D-DRDX-1B --copper 9
   expect_text err 'the quote is incomplete'
+  expect_exit 3 sh -c '"$@" > /dev/full' sh "$PROGRAM" "$examples/catalog.json" --order "$examples/order.txt" --copper 9
 fi
 
 expect_exit 0 "$PROGRAM" --help
