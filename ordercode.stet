@@ -26,12 +26,16 @@ pub fn quote(catalog: Catalog, code: Str, terms: Terms) -> Quote fails Refusal |
 // discount follows them. An entry's line number is its place in the list, from 1.
 pub fn quote_order(catalog: Catalog, entries: [Entry], terms: Terms) -> OrderQuote
     fails FaultyOrder | EmptyOrder | TooLarge {
+  claim same as ordering.quote_order
+
   ordering.quote_order(catalog, entries, terms)
 }
 
 // The same for an order's text, in which each line has a quantity, one space or tab, and a code.
 pub fn quote_order_text(catalog: Catalog, source: [u8], terms: Terms) -> OrderQuote
     fails FaultyOrder | EmptyOrder | TooLarge {
+  claim same as ordering.quote_order_text
+
   ordering.quote_order_text(catalog, source, terms)
 }
 

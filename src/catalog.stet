@@ -66,6 +66,13 @@ pub type Catalog {
   claim every group in @groups {
     every _, option in group.options { can_be_met(option, @parts) }
   }
+  claim are_rising(@volume_discounts)
+
+spec fn are_rising(steps: [VolumeStep]) -> Bool {
+  every j in 0..steps.size, i in 0..j {
+    steps[i].from < steps[j].from and steps[i].percent <= steps[j].percent
+  }
+}
 
 pub spec fn has_one_width(group: Group) -> Bool {
   group.width() > 0 and every code, _ in group.options { code.size == group.width() }
@@ -125,8 +132,24 @@ spec fn says_the_same(catalog: Catalog, draft: Draft) -> Bool {
 
 // The highest step that an order of this many controllers reaches.
 pub fn Catalog.volume_discount(self, controllers: Count) -> Discount? {
+  claim (result is none) == every step in @volume_discounts { controllers < step.from }
+  claim if result is some(discount) {
+    any step in @volume_discounts {
+      is_best_reached(step, @volume_discounts, controllers)
+        and discount.name == step.name
+        and discount.percent == step.percent
+    }
+  }
+
   step = try @volume_discounts.last_where(each => each.from <= controllers)
   Discount { name: step.name, percent: step.percent }
+}
+
+// No other step that's reached is higher, or would take more off.
+spec fn is_best_reached(step: VolumeStep, steps: [VolumeStep], controllers: Int) -> Bool {
+  step.from <= controllers and every other in steps {
+    if other.from <= controllers { other.from <= step.from and other.percent <= step.percent }
+  }
 }
 
 pub fn Part.slots_taken(self) -> Count {
@@ -193,6 +216,8 @@ fn Draft.condition_fault(self, condition: Map<Text, List<Text>>) -> Text? {
 }
 
 fn steps_fault(steps: [VolumeStep]) -> Text? {
+  claim (result is none) == are_rising(steps)
+
   for at in 1..steps.size {
     if steps[at].from <= steps[at - 1].from {
       return "step {at + 1} doesn't start above the one before"

@@ -7,6 +7,15 @@ pub data Entry { quantity: EntryQuantity, code: Text }
 pub type OrderLine = entry(Entry) | blank | malformed
 pub type LineNumber = Int where it >= 1
 
+// Adds up a figure over all of the order's controllers, given that of one controller by its code.
+pub spec fn sum_over(lines: [OrderLine], figure: fn(Str) -> Int) -> Int {
+  lines.sum(line => if line is :entry(entry) { entry.quantity * figure(entry.code) } else { 0 })
+}
+
+pub spec fn controllers_in(lines: [OrderLine]) -> Int {
+  lines.sum(line => if line is :entry(entry) { entry.quantity } else { 0 })
+}
+
 const separators = ascii_set(" \t")
 
 // A byte that isn't UTF-8 becomes a character that no catalog has, so only its own line is refused.

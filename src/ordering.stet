@@ -1,9 +1,14 @@
 // Prices a whole order, or reports all that's wrong with it.
+part ordering_rules
+
 import ./amounts { Count, Price, Quantity, TooLarge, add, add_counts, times }
 import ./catalog { Catalog }
-import ./configuration { power_of }
-import ./entries { Entry, EntryQuantity, LineNumber, OrderLine, read_lines }
-import ./parts_list { PartTotal, list_parts }
+import ./configuration { configure, power_of }
+import ./entries {
+  Entry, EntryQuantity, LineNumber, OrderLine, controllers_in, read_lines, sum_over,
+}
+import ./lines { copper_cents }
+import ./parts_list { PartTotal, has_each_code, list_parts, lists_parts }
 import ./quoting { Quote, Terms, quote }
 import ./refusal { Refusal }
 
@@ -45,6 +50,42 @@ pub fn quote_order_text(catalog: Catalog, source: [u8], terms: Terms) -> OrderQu
 }
 
 fn quote_lines(catalog: Catalog, lines: [OrderLine], terms: Terms) -> OrderQuote {
+  claim never panics
+  claim terminates
+
+  // An order is priced whole or not at all, and every faulty line is reported.
+  claim if succeeds { has_each_code(result.quotes, lines) }
+  claim if count_controllers(lines) returns count {
+    order_terms = with_volume_discount(terms, catalog, count)
+    if fails FaultyOrder(faulty) {
+      lists_faults(faulty.faults, catalog, lines, order_terms) and not faulty.faults.is_empty()
+    } else {
+      every line in lines { is_good(line, catalog, order_terms) }
+    }
+  }
+
+  claim if fails EmptyOrder(_) {
+    every line in lines { line is :blank }
+  }
+
+  claim if succeeds { result.controllers == controllers_in(lines) }
+  claim if succeeds {
+    are_quotes_on(result.quotes, catalog, with_volume_discount(terms, catalog, result.controllers))
+  }
+
+  // The rest of the order has no effect on a controller's parts, layout or surcharge.
+  claim if succeeds {
+    every code, priced in result.quotes { is_as_alone(priced, catalog, code, terms) }
+  }
+
+  claim if succeeds { lists_rows(result.rows, lines, result.quotes) }
+  claim if succeeds { result.total.units == net_cents(lines, result.quotes) }
+  claim if succeeds {
+    result.surcharge.units == surcharge_cents(lines, result.quotes)
+  }
+
+  claim if succeeds { lists_parts(result.parts, catalog, lines, result.quotes) }
+
   controllers = count_controllers(lines)
 
   // Every line is tried before anything is totaled, so that an overflow can't hide a fault.
@@ -63,6 +104,9 @@ fn quote_lines(catalog: Catalog, lines: [OrderLine], terms: Terms) -> OrderQuote
 }
 
 fn count_controllers(lines: [OrderLine]) -> Count {
+  claim if succeeds { result == controllers_in(lines) }
+  claim succeeds == (controllers_in(lines) <= Int.max_value())
+
   var controllers: Count = 0
   for line in lines {
     if line is :entry(entry) { controllers = add_counts(controllers, entry.quantity) }
@@ -77,8 +121,24 @@ fn with_volume_discount(terms: Terms, catalog: Catalog, controllers: Count) -> T
 }
 
 fn quote_each_code(catalog: Catalog, lines: [OrderLine], terms: Terms) -> Map<Text, Quote> {
+  claim if succeeds {
+    has_each_code(result, lines) and are_quotes_on(result, catalog, terms)
+  }
+
+  claim if succeeds {
+    every line in lines { is_good(line, catalog, terms) }
+  }
+
+  claim if fails faulty {
+    lists_faults(faulty.faults, catalog, lines, terms) and not faulty.faults.is_empty()
+  }
+
   var quotes = Map<Text, Quote>(), faults = List<Fault>()
   for at, line in lines {
+    invariant are_quotes_on(quotes, catalog, terms)
+    invariant lists_faults(faults, catalog, lines[..at], terms)
+    invariant not faults.is_empty() or has_each_code(quotes, lines[..at])
+
     if line is :malformed { faults.push(Fault { line: at + 1, problem: :malformed }) }
     :entry(entry) = line else continue
     if quotes.has(entry.code) { continue }
@@ -106,6 +166,20 @@ fn full_quote(catalog: Catalog, code: Str, terms: Terms) -> Quote {
 }
 
 fn rows_for(lines: [OrderLine], quotes: Map<Text, Quote>) -> List<Row> {
+  proved require has_each_code(quotes, lines)
+  proved require every _, priced in quotes {
+    priced.discounted_price <= priced.list_price and priced.discounted_price <= priced.net_price
+  }
+
+  claim if succeeds { lists_rows(result, lines, quotes) }
+  claim if succeeds {
+    result.sum(row => row.total.units) == net_cents(lines, quotes)
+  }
+
+  claim if succeeds {
+    result.sum(row => row.surcharge.units * row.quantity) == surcharge_cents(lines, quotes)
+  }
+
   var rows = List<Row>()
   for at, line in lines {
     :entry(entry) = line else continue
