@@ -1,5 +1,5 @@
 // Prices a whole order, or reports all that's wrong with it.
-part ordering_rules
+part ordering_rules, proofs/ordering
 
 import ./amounts { Count, Price, Quantity, TooLarge, add, add_counts, times }
 import ./catalog { Catalog }
@@ -8,7 +8,9 @@ import ./entries {
   Entry, EntryQuantity, LineNumber, OrderLine, controllers_in, read_lines, sum_over,
 }
 import ./lines { copper_cents }
-import ./parts_list { PartTotal, has_each_code, list_parts, lists_parts }
+import ./parts_list {
+  PartTotal, has_each_code, items_of, list_parts, lists_parts, units_delivered, units_in,
+}
 import ./quoting { Quote, Terms, quote }
 import ./refusal { Refusal }
 
@@ -116,6 +118,13 @@ fn count_controllers(lines: [OrderLine]) -> Count {
 }
 
 fn with_volume_discount(terms: Terms, catalog: Catalog, controllers: Count) -> Terms {
+  claim result.copper_per_kg == terms.copper_per_kg
+  claim if catalog.volume_discount(controllers) is some(last) {
+    result.discounts == terms.discounts + [last]
+  } else {
+    result.discounts == terms.discounts
+  }
+
   discount = catalog.volume_discount(controllers) else return terms
   Terms { ..terms, discounts: terms.discounts + [discount] }
 }

@@ -45,7 +45,8 @@ pub spec fn lists_parts(
   quotes: Map<Text, Quote>,
 ) -> Bool {
   (every part in parts {
-    part.units == units_delivered(lines, quotes, part.id) > 0
+    catalog.parts.has(part.id)
+      and part.units == units_delivered(lines, quotes, part.id) > 0
       and part.included == units_included(lines, quotes, part.id)
   })
     and every id, _ in catalog.parts {
