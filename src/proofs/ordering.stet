@@ -28,6 +28,8 @@ pub proof fn rewriting_changes_nothing(
 
   if quote_lines(catalog, a, terms) returns one and quote_lines(catalog, b, terms) returns other {
     sums_agree(a, b, _ => 1, _ => 1)
+
+    // So both orders reach the same volume step, and quote each code alike.
     prove one.controllers == other.controllers
     prove every line in a {
       if line is :entry(entry) {
@@ -84,16 +86,12 @@ proof fn sums_agree(a: [OrderLine], b: [OrderLine], f: fn(Str) -> Int, g: fn(Str
       ordered(without_code(a, entry.code), code) == ordered(without_code(b, entry.code), code)
     } by {
       ordered_without_code(a, entry.code, code)
-      ordered_without_code(b, entry.code, code)
     }
 
     sums_agree(without_code(a, entry.code), without_code(b, entry.code), f, g)
   } else {
     prove every line in b { line is not :entry(_) } by {
-      if line is :entry(entry) {
-        is_ordered(a, entry.code)
-        is_ordered(b, entry.code)
-      }
+      if line is :entry(entry) { is_ordered(a, entry.code) }
     }
   }
 }
