@@ -34,3 +34,4 @@ None.
 - Bytes that aren't UTF-8 are a fault of their own line, and don't make the order unreadable. A carriage return only ends a line if a line feed follows it.
 - A line is too large if one controller's full quote is, its watts included, even with `--csv`. That's judged with the volume discount that all the well-formed lines reach, refused or not. If only an entry's total or a part's units don't fit, the order is too large, and no line is blamed.
 - A volume step of 0% still has its line in the quote.
+- Like the catalog's other whole numbers, a step's `from` is written with no point or exponent, so 10.0 is refused.
