@@ -1,20 +1,22 @@
 # Notes
 
 ## Open questions
-None.
+1. **May a trade-in reduce the copper surcharge?** Its ticket lets the net price fall to 0.00, but SPEC.md and rule 4 say that the surcharge is never discounted, and the ticket doesn't mention them. So the rule is kept, and a trade-in stops at the surcharge. For acme, with copper at 9.20 and `--trade-in 700`, RC5-K1D-XXXX-00 gets 605.62 off and costs 3.85, not 0.00. The two only differ where there's a surcharge, and the offer is more than the other discounts left.
 
 ## Rules that must always hold
 1. Every module that I'm quoted has a place in a rack that I'm quoted, no rack is overfull, and the supplies cover all the power that's drawn.
 2. A code with an unknown or incompatible option gets no price, and I'm told where in the code the option is.
 3. I never pay for a part that came included with an option, and I get every part that my options require.
-4. No discount ever reduces the copper surcharge.
-5. The net price is what the lines add up to: hardware, then charges, then each discount on what the last one left, then copper.
+4. No discount ever reduces the copper surcharge, not even a trade-in.
+5. The net price is what the lines add up to: hardware, then charges, then each discount on what the last one left, with any trade-in last, then copper.
 6. Every line of a quote names the characters of the code that caused it.
 7. Within README.md's limit for an ordinary order, no cheaper racks and supplies would house and power my order, and it isn't refused for lack of room if any would. The cheapest way by list price wins, even if its quote is then too large.
 8. At any size, a code that README.md's quick rule would price is priced, and its hardware total is no higher, unless rule 7's way makes its quote too large.
 9. Splitting, merging or reordering an order's entries never changes its total, or how many of each part it delivers.
 10. Every controller in an order has just the parts, layout and copper surcharge that its code gets alone.
 11. An order is priced whole or not at all, and I'm told every faulty line.
+12. A trade-in never takes off more than I offered, and never makes a price negative.
+13. A larger trade-in never gives a higher price.
 
 ## Other rules
 - A code has to match the catalog exactly, in its case and its separators. Nothing is trimmed.
@@ -35,3 +37,6 @@ None.
 - A line is too large if one controller's full quote is, its watts included, even with `--csv`. That's judged with the volume discount that all the well-formed lines reach, refused or not. If only an entry's total or a part's units don't fit, the order is too large, and no line is blamed.
 - A volume step of 0% still has its line in the quote.
 - Like the catalog's other whole numbers, a step's `from` is written with no point or exponent, so 10.0 is refused.
+- A trade-in above 0 has its line even if nothing is left to take off.
+- A code whose quote is too large without a trade-in is refused with one too. An order's totals only have to fit after it.
+- A trade-in is read by its value, like the copper price, so 10.500 is 10.50 and 1e2 is 100. One whose cents don't fit in 64 bits exits with 2.
