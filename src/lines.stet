@@ -18,6 +18,7 @@ pub type Basis =
   | part(id: Text, quantity: Quantity, unit_price: Price, source: Source)
   | share(percent: Percent, base: Price)
   | metal(weight: Kilograms, rate: PricePerKg)
+  | offered(amount: Price)  // It's a trade-in, which may take off less than this.
 
 pub spec fn cents_in(lines: [Line]) -> Int { lines.sum(line => line.amount.units) }
 
@@ -206,6 +207,19 @@ pub fn discount_lines(discounts: [Discount], list_price: Price, whole_code: Span
   }
 
   lines
+}
+
+// A trade-in comes out of what the other discounts left, and any more that was offered is lost.
+pub fn trade_in_lines(offered: Price, left: Price, whole_code: Span) -> List<Line> {
+  if offered == 0 { return [] }
+  [
+    Line {
+      name: "Trade-in discount",
+      basis: :offered(offered),
+      amount: -min(offered, left),
+      causes: [whole_code],
+    },
+  ]
 }
 
 // List prices cover copper up to the base price. The surcharge is the rest, on all the copper

@@ -22,6 +22,7 @@ table Id   | kind: PartKind {
 type Small = Int where 1 <= it <= 3
 type Bulk = Int where 0 <= it <= 4  // A supply may take no slot, or more than any module.
 type Number = Int where 0 <= it <= 999
+type Offer = Int where 0 <= it <= 9999  // It may be more or less than a price.
 type Whole = Int where 0 <= it <= 100
 
 data Stats { cents: Number, size: Small, bulk: Bulk, power: Small, grams: Number }
@@ -36,6 +37,7 @@ data World {
   never_added: [Id?; 2],
   discounts: [Whole; 2],
   copper: Number,
+  trade_in: Offer?,
 }
 
 const base_copper = 150
@@ -294,6 +296,7 @@ fn World.terms(self) -> Terms {
   Terms {
     discounts: @discounts.map(off => Discount { name: "{off}", percent: Fine.units(off * 10_000) }),
     copper_per_kg: Fine.units(@copper * 100),
+    trade_in: Money.units(@trade_in else 0),
   }
 }
 
@@ -341,6 +344,18 @@ fn expect_agreement(world: World) {
     net -= percent_of(net, off)
   }
 
+  if world.trade_in is some(offered) and offered > 0 {
+    rest = max(net - offered, 0)
+    discounts.push(Line {
+      name: "Trade-in discount",
+      basis: :offered(Money.units(offered)),
+      amount: Money.units(rest - net),
+      causes: [Span { start: 0, end: 5 }],
+    })
+
+    net = rest
+  }
+
   expect priced.discounts == discounts and priced.discounted_price.units == net
 
   grams = delivered.sum(unit => world.of(unit.id).grams)
@@ -373,6 +388,7 @@ fn printed_rows(lines: [Line], total_name: Str, total: Money) -> List<Text> {
       :part(id, quantity, each, _) => "{quantity} {id} at {each}"
       :share(percent, base) => "{percent.units / 10_000}% of {base}"
       :metal(weight, rate) => "{F64(weight.units) / 10_000.0} kg at {F64(rate.units) / 10_000.0}/kg"
+      :offered(amount) => "{amount} offered"
     }
 
     causes =

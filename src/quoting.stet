@@ -5,12 +5,16 @@ import ./configuration { Configuration, configure }
 import ./lines {
   Line, cents_after, cents_in, charge_cents, charge_lines, charges_no_included_part, copper_cents,
   copper_lines, discount_lines, hardware_cents, hardware_lines, lists_charges, lists_copper,
-  lists_discounts, lists_hardware, total,
+  lists_discounts, lists_hardware, total, trade_in_lines,
 }
 import ./refusal { Refusal, Span }
 
 // What a price depends on besides the catalog and the code.
-pub data Terms { discounts: List<Discount> = [], copper_per_kg: PricePerKg }
+pub data Terms {
+  discounts: List<Discount> = [],
+  copper_per_kg: PricePerKg,
+  trade_in: Price = 0,  // What's offered off each controller, after all the other discounts.
+}
 
 // Each price is the total of all the lines above it.
 pub data Quote {
@@ -59,10 +63,15 @@ pub fn quote(catalog: Catalog, code: Str, terms: Terms) -> Quote {
   prove hardware_price >= 0
   charges = charge_lines(configuration.picks, hardware_price)
   list_price = add(hardware_price, total(charges))
-  discounts = discount_lines(terms.discounts, list_price, Span { start: 0, end: code.size })
-  discounted_price = list_price + total(discounts)
+  whole_code = Span { start: 0, end: code.size }
+  discounts = discount_lines(terms.discounts, list_price, whole_code)
+  left = list_price + total(discounts)
   surcharges = copper_lines(configuration.items, catalog.copper_base_per_kg, terms.copper_per_kg)
-  net_price = add(discounted_price, total(surcharges))
+
+  // The price has to fit without the trade-in, so that one never changes which codes are refused.
+  usual_price = add(left, total(surcharges))
+  trade_in = trade_in_lines(terms.trade_in, left, whole_code)
+  change = total(trade_in)
 
   Quote {
     currency: catalog.currency,
@@ -71,10 +80,10 @@ pub fn quote(catalog: Catalog, code: Str, terms: Terms) -> Quote {
     hardware_price,
     charges,
     list_price,
-    discounts,
-    discounted_price,
+    discounts: discounts + trade_in,
+    discounted_price: left + change,
     surcharges,
-    net_price,
+    net_price: usual_price + change,
   }
 }
 

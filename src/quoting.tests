@@ -93,6 +93,54 @@ test "a controller that's given away still costs its surcharge" {
   expect quote(sample(), "RC5-C1A-XXXX-2B", with_discounts([100, 10])).net_price == 4.24
 }
 
+fn acme_trading_in(trade_in: Price) -> Terms { Terms { ..with_discounts([25, 5]), trade_in } }
+
+test "a trade-in follows the customer's discounts" {
+  priced = quote(sample(), "RC5-K1D-DRDX-1B", acme_trading_in(100))
+  expect shown(priced.discounts)
+    == ["Off -414.67 by [1-15]", "Off -62.20 by [1-15]", "Trade-in discount -100.00 by [1-15]"]
+  expect priced.discounts[2].basis == :offered(100)
+  expect priced.discounted_price == 1081.82 and priced.net_price == 1088.79
+}
+
+test "a trade-in needs no other discount" {
+  priced = quote(sample(), "RC5-C1A-DXXX-00", Terms { ..list_terms, trade_in: 49.99 })
+  expect shown(priced.discounts) == ["Trade-in discount -49.99 by [1-15]"]
+  expect priced.net_price == 1048.07
+}
+
+test "a trade-in stops at the copper surcharge" {
+  offers: List<(Price, Str)> = [
+    (605.61, "-605.61 3.86"),
+    (605.62, "-605.62 3.85"),
+    (605.63, "-605.62 3.85"),
+    (700, "-605.62 3.85"),
+    (92233720368547758.07, "-605.62 3.85"),
+  ]
+  for (offered, prices) in offers {
+    priced = quote(sample(), "RC5-K1D-XXXX-00", acme_trading_in(offered))
+    expect priced.discounts[2].basis == :offered(offered)
+    expect "{priced.discounts[2].amount} {priced.net_price}" == prices
+  }
+}
+
+test "a trade-in has its line even if nothing is left to take off" {
+  priced = quote(sample(), "RC5-C1A-XXXX-2B", Terms { ..with_discounts([100]), trade_in: 50 })
+  expect shown(priced.discounts[1..]) == ["Trade-in discount 0.00 by [1-15]"]
+  expect priced.net_price == 4.24
+}
+
+test "a price that doesn't fit is refused, even if a trade-in would make it fit" {
+  // The list price is the largest that fits, so it's the surcharge that's too much.
+  catalog = sample_with("145.00", "92233720368546809.67")
+  expect quote(catalog, "RC5-C1A-DXXX-00", Terms { copper_per_kg: 0 }).net_price
+    == 92233720368547758.07
+  expect quote(catalog, "RC5-C1A-DXXX-00", Terms {
+    ..list_terms,
+    trade_in: each(0, 100),
+  }) fails TooLarge {}
+}
+
 test "the largest numbers that a catalog can hold give a quote or a refusal" {
   (field, from) = each(
     ("price", "145.00"),

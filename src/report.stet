@@ -129,6 +129,7 @@ fn basis_text(basis: Basis) -> Text {
     :part(id, quantity, unit_price, _) => "{quantity} {id} at {unit_price}"
     :share(percent, base) => "{short(percent)}% of {base}"
     :metal(weight, rate) => "{short(weight)} kg at {short(rate)}/kg"
+    :offered(amount) => "{amount} offered"
   }
 }
 
