@@ -4,19 +4,21 @@
 import cli
 import io
 import ordercode {
-  Catalog, EmptyOrder, FaultyOrder, PricePerKg, Refusal, Terms, TooLarge, quote, quote_order_text,
+  Catalog, EmptyOrder, FaultyOrder, Price, PricePerKg, Refusal, Terms, TooLarge, quote,
+  quote_order_text,
 }
 import system
 import ./report { fault_text, order_csv, order_text, quote_text, quote_too_large, refusal_text }
 
 // Prices a controller's order code, or a whole order.
 data Arguments {
-  catalog: cli.File,   // the catalog, in JSON
-  code: Text?,         // the order code, unless there's --order
-  order: cli.File?,    // an order, with a quantity and a code on each line
-  copper: PricePerKg,  // today's price for a kilogram of copper
-  customer: Text?,     // whose discounts to give, if anyone's
-  csv: Bool,           // print only the order's rows, as CSV
+  catalog: cli.File,    // the catalog, in JSON
+  code: Text?,          // the order code, unless there's --order
+  order: cli.File?,     // an order, with a quantity and a code on each line
+  copper: PricePerKg,   // today's price for a kilogram of copper
+  customer: Text?,      // whose discounts to give, if anyone's
+  trade_in: Price = 0,  // an amount off each controller, in the catalog's currency
+  csv: Bool,            // print only the order's rows, as CSV
 }
   where code is none or order is none, "CODE can't be combined with --order",
     code is not none or order is not none, "CODE or --order is needed",
@@ -28,6 +30,7 @@ Arguments is cli.Cli {
   order as "--order FILE"
   copper as "--copper PRICE"
   customer as "--customer ID"
+  trade_in as "--trade-in AMOUNT"
 }
 
 // Prints the message on standard error, with any control characters escaped, and returns the code.
@@ -78,7 +81,7 @@ fn main() -> u8 {
   source = io.read(arguments.catalog.path()) catch e { return report_error(2, "{e}") }
   catalog = Catalog.read(source) catch e { return report_error(2, "invalid catalog: {e.message}") }
 
-  var terms = Terms { copper_per_kg: arguments.copper }
+  var terms = Terms { copper_per_kg: arguments.copper, trade_in: arguments.trade_in }
   if arguments.customer is some(id) {
     terms.discounts =
       catalog.customers.get(id) else return report_error(2, "there's no customer {id}")

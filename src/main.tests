@@ -178,3 +178,78 @@ test "wrong volume steps exit with 2" with scenarios {
     expect ran.exit_code == 2 and ran.stdout == "" and ran.stderr.ends_with("{message}\n")
   })
 }
+
+// The rows that a command prints, with one space between their words.
+fn rows_of(ran: CommandResult) -> List<Text> {
+  expect ran.exit_code == 0 and ran.stderr == ""
+  ran.stdout.lines().map(line => line.words().list().join(" "))
+}
+
+fn shows(ran: CommandResult, rows: Str) -> Bool {
+  "\n{rows_of(ran).join("\n")}\n".contains("\n{rows}\n")
+}
+
+test "a trade-in is a quote's last discount, with or without a customer" with scenarios {
+  with_tool(() => {
+    for_acme = run_command("catalog RC5-K1D-DRDX-1B --copper 9.20 --customer acme --trade-in 100")
+    expect shows(for_acme, """
+      List price 1658.69
+      Distributor discount 25% of 1658.69 -414.67 RC5-K1D-DRDX-1B@1-15
+      Project discount 5% of 1244.02 -62.20 RC5-K1D-DRDX-1B@1-15
+      Trade-in discount 100.00 offered -100.00 RC5-K1D-DRDX-1B@1-15
+      After discounts 1081.82
+      Copper surcharge 0.905 kg at 7.7/kg 6.97 K1@5-6 D@9 R@10 D@11
+      Net price 1088.79
+      """)
+
+    for_anyone = run_command("catalog RC5-C1A-DXXX-00 --copper 9.20 --trade-in 49.99")
+    expect shows(for_anyone, """
+      Hardware 1093.40
+      Trade-in discount 49.99 offered -49.99 RC5-C1A-DXXX-00@1-15
+      After discounts 1043.41
+      """)
+    expect shows(for_anyone, "Net price 1048.07")
+  })
+}
+
+test "a trade-in of 0 is the same as none" with scenarios {
+  with_tool(() => {
+    arguments = "catalog --customer acme --trade-in {each("0", "0.00")}"
+    expect run_command("{arguments} RC5-K1D-DRDX-1B --copper 9.20")
+      == CommandResult { stdout: sample_quote }
+    expect run_order(sample_order, arguments) == CommandResult { stdout: sample_order_quote }
+  })
+}
+
+test "a wrong trade-in exits with 2" with scenarios {
+  not_an_amount = "has to be a number with at most 2 decimal places"
+  (amount, message) = each(
+    ("-1", "must be at least 0"),
+    ("10.005", not_an_amount),
+    ("ten", not_an_amount),
+    ("92233720368547758.08", not_an_amount),
+  )
+  with_tool(() => {
+    refused = failure(2, "--trade-in {message} (see --help)")
+    expect run_command("catalog RC5-K1D-DRDX-1B --copper 9.20 --trade-in {amount}") == refused
+    expect run_order(sample_order, "catalog --trade-in {amount}") == refused
+  })
+}
+
+test "a trade-in is read by its value" with scenarios {
+  (amount, shown) = each(("10.500", "10.50"), ("1e2", "100.00"))
+  with_tool(() => {
+    ran = run_command("catalog RC5-C1A-DXXX-00 --copper 9.20 --trade-in {amount}")
+    expect shows(ran, "Trade-in discount {shown} offered -{shown} RC5-C1A-DXXX-00@1-15")
+  })
+}
+
+test "a refused code is refused alike with a trade-in" with scenarios {
+  with_tool(() => {
+    expect run_command("catalog RC5-K1A-DRDX-1B --copper 9.20 --trade-in 100") == failure(1, """
+      position 7: "230 V AC" can't be combined with "Starter kit" at position 5-6
+        RC5-K1A-DRDX-1B
+              ^
+      """)
+  })
+}

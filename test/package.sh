@@ -23,6 +23,15 @@ test "a code is priced" {
   expect priced.net_price == 1188.79
 }
 
+test "a trade-in is one of the terms" {
+  catalog = Catalog.read(source)
+  discounts = catalog.customers.get("acme") else panic("the example has acme")
+  terms = Terms { discounts, copper_per_kg: 9.20, trade_in: 100 }
+  priced = quote(catalog, "RC5-K1D-DRDX-1B", terms)
+  expect describe(priced.discounts[2]) == "Trade-in discount -100.00 [1-15]"
+  expect priced.discounts[2].basis == :offered(100) and priced.net_price == 1088.79
+}
+
 fn describe(line: Line) -> Text { "{line.name} {line.amount} {line.causes}" }
 
 test "a caller can give its own discounts, and read each line" {
