@@ -253,3 +253,57 @@ test "a refused code is refused alike with a trade-in" with scenarios {
       """)
   })
 }
+
+test "in an order, a trade-in follows the volume discount and leaves the parts" with scenarios {
+  with_tool(() => {
+    ran = run_order(sample_order, "catalog --customer acme --trade-in 100")
+    expect shows(ran, """
+      1 6 RC5-K1D-DRDX-1B 1658.69 612.32 6.97 1053.34 6320.04
+      2 4 RC5-C2A-MMRR-1B 4173.84 1389.20 14.78 2799.42 11197.68
+
+      Controllers 10
+      Order total 17517.72 EUR
+      Of which copper surcharge 100.94 EUR
+      """)
+    expect shows(ran, """
+      Volume discount 3% of 1181.82 -35.45 RC5-K1D-DRDX-1B@1-15
+      Trade-in discount 100.00 offered -100.00 RC5-K1D-DRDX-1B@1-15
+      """)
+    expect shows(ran, """
+      Volume discount 3% of 2973.86 -89.22 RC5-C2A-MMRR-1B@1-15
+      Trade-in discount 100.00 offered -100.00 RC5-C2A-MMRR-1B@1-15
+      """)
+
+    parts = sample_order_quote.split_text("\n\n").get(2) else panic("it follows the totals")
+    expect parts.starts_with("Part ") and ran.stdout.contains("\n\n{parts}\n\n")
+  })
+}
+
+test "--csv counts a trade-in among each row's discounts" with scenarios {
+  rows = """
+    line,quantity,code,list,discounts,surcharge,net,total
+    1,6,RC5-K1D-DRDX-1B,1658.69,612.32,6.97,1053.34,6320.04
+    2,4,RC5-C2A-MMRR-1B,4173.84,1389.20,14.78,2799.42,11197.68
+    """
+  with_tool(() => {
+    expect run_order(sample_order, "catalog --customer acme --trade-in 100 --csv")
+      == CommandResult { stdout: "{rows}\n" }
+  })
+}
+
+test "the rest of a trade-in isn't moved to another controller" with scenarios {
+  with_tool(() => {
+    write_file("order", "1 RC5-K1D-XXXX-00\n2 RC5-C2A-MMRR-1B")
+    ran = run_command("catalog --order order --copper 1.50 --customer acme --trade-in 700")
+    expect shows(ran, """
+      1 1 RC5-K1D-XXXX-00 850.00 850.00 0.00 0.00 0.00
+      2 2 RC5-C2A-MMRR-1B 4173.84 1899.98 0.00 2273.86 4547.72
+
+      Controllers 3
+      Order total 4547.72 EUR
+      """)
+    expect shows(ran, "Trade-in discount 700.00 offered -605.62 RC5-K1D-XXXX-00@1-15")
+    expect shows(ran, "Trade-in discount 700.00 offered -700.00 RC5-C2A-MMRR-1B@1-15")
+    expect shows(ran, "Net price 0.00") and shows(ran, "Net price 2273.86")
+  })
+}

@@ -21,6 +21,7 @@ table Code | text: Str {
 
 // A few of these reach either of the example's steps.
 type Few = Int where 1 <= it <= 13
+type Offer = Int where 0 <= it <= 500_000  // In cents. The largest is more than any code costs.
 type Mistake = malformed | unknown | incompatible
 
 fn terms_for(catalog: Catalog, is_acme: Bool) -> Terms {
@@ -34,10 +35,12 @@ fn written(lines: [(Few, Code)?]) -> List<Text> {
 
 data Controller { line: Int, alone: Quote }
 
-fn row_by_hand(same: [Controller], ordered: Int) -> Row {
+fn row_by_hand(same: [Controller], ordered: Int, trade_in: Money) -> Row {
   alone = same[0].alone
   percent = if ordered >= 25 { 6 } else if ordered >= 10 { 3 } else { 0 }
-  off = Money.units((alone.discounted_price.units * percent + 50) / 100)
+  for_volume = Money.units((alone.discounted_price.units * percent + 50) / 100)
+  net_price = max(alone.net_price - for_volume - trade_in, alone.surcharges[0].amount)
+  off = alone.net_price - net_price
   Row {
     line: same[0].line,
     quantity: same.size,
@@ -45,7 +48,7 @@ fn row_by_hand(same: [Controller], ordered: Int) -> Row {
     list_price: alone.list_price,
     discounts: off - alone.discounts.sum(line => line.amount),
     surcharge: alone.surcharges[0].amount,
-    net_price: alone.net_price - off,
+    net_price,
     total: same.sum(one => one.alone.net_price - off),
   }
 }
@@ -71,6 +74,7 @@ fn parts_by_hand(catalog: Catalog, controllers: [Controller]) -> List<PartTotal>
 test "an order agrees with its controllers, priced one at a time" (
   lines: [(Few, Code)?; 5],
   is_acme: Bool,
+  offer: Offer?,
 ) {
   catalog = sample()
   terms = terms_for(catalog, is_acme)
@@ -83,12 +87,16 @@ test "an order agrees with its controllers, priced one at a time" (
     })
   }
 
-  order = quote_order_text(catalog, written(lines).join("\n"), terms) catch EmptyOrder(_) {
+  trade_in = Money.units(offer else 0)
+  source = written(lines).join("\n")
+  order = quote_order_text(catalog, source, Terms { ..terms, trade_in }) catch EmptyOrder(_) {
     expect controllers.is_empty()
     return
   }
 
-  rows = controllers.chunks_by(one => one.line).map(same => row_by_hand(same, controllers.size))
+  rows = controllers
+    .chunks_by(one => one.line)
+    .map(same => row_by_hand(same, controllers.size, trade_in))
   expect order.rows == rows
   expect order.controllers == controllers.size
   expect order.total == rows.sum(row => row.total)

@@ -132,6 +132,12 @@ test "totals that don't fit are refused, however the order is split" {
   expect quote_order(dear, order_of([(1, plain), (1, plain)]), list_terms) fails TooLarge {}
 }
 
+test "totals only have to fit after a trade-in" {
+  dear = sample_with("145.00", "90000000000000000.00")
+  terms = Terms { ..list_terms, trade_in: 90000000000000000.00 }
+  expect quote_order(dear, order_of([(2, plain)]), terms).total == 1906.12
+}
+
 test "units that don't fit are refused, even if they cost nothing" {
   screw = Part { name: "Screw", kind: :accessory, price: 0 }
   catalog = catalog_of([screw], [requiring([("Screw", Int.max_value())])])
