@@ -168,13 +168,15 @@ pub spec fn lists_discounts(
 
 spec fn is_discount_line(line: Line, discount: Discount, left: Int, code_size: Int) -> Bool {
   line.name == discount.name
-    and line.causes is [span]
-    and span.start == 0
-    and span.end == code_size
+    and names_whole_code(line, code_size)
     and line.basis is :share(percent, base)
     and percent == discount.percent
     and base.units == left
     and line.amount.units == -rounded_cents(left * percent.units)
+}
+
+spec fn names_whole_code(line: Line, code_size: Int) -> Bool {
+  line.causes is [span] and span.start == 0 and span.end == code_size
 }
 
 // A discount is on the whole order, so its cause is the whole code.
@@ -209,8 +211,23 @@ pub fn discount_lines(discounts: [Discount], list_price: Price, whole_code: Span
   lines
 }
 
+// The line shows what was offered and what was taken off. An offer of 0 has none.
+pub spec fn lists_trade_in(lines: [Line], offered: Price, left: Int, code_size: Int) -> Bool {
+  if offered == 0 { return lines.is_empty() }
+  lines is [line]
+    and line.name == "Trade-in discount"
+    and names_whole_code(line, code_size)
+    and line.basis is :offered(amount)
+    and amount == offered
+    and line.amount.units == -min(offered.units, left)
+}
+
 // A trade-in comes out of what the other discounts left, and any more that was offered is lost.
 pub fn trade_in_lines(offered: Price, left: Price, whole_code: Span) -> List<Line> {
+  proved require whole_code.start == 0
+  claim lists_trade_in(result, offered, left.units, whole_code.end)
+  claim cents_in(result) == -min(offered.units, left.units)
+
   if offered == 0 { return [] }
   [
     Line {

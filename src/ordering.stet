@@ -118,7 +118,7 @@ fn count_controllers(lines: [OrderLine]) -> Count {
 }
 
 fn with_volume_discount(terms: Terms, catalog: Catalog, controllers: Count) -> Terms {
-  claim result.copper_per_kg == terms.copper_per_kg
+  claim result.copper_per_kg == terms.copper_per_kg and result.trade_in == terms.trade_in
   claim if catalog.volume_discount(controllers) is some(last) {
     result.discounts == terms.discounts + [last]
   } else {

@@ -5,7 +5,7 @@ import ./configuration { Configuration, configure }
 import ./lines {
   Line, cents_after, cents_in, charge_cents, charge_lines, charges_no_included_part, copper_cents,
   copper_lines, discount_lines, hardware_cents, hardware_lines, lists_charges, lists_copper,
-  lists_discounts, lists_hardware, total, trade_in_lines,
+  lists_discounts, lists_hardware, lists_trade_in, total, trade_in_lines,
 }
 import ./refusal { Refusal, Span }
 
@@ -41,7 +41,8 @@ pub fn quote(catalog: Catalog, code: Str, terms: Terms) -> Quote {
   claim if configure(catalog, code) succeeds { succeeds or fails TooLarge(_) }
   claim if succeeds { has_right_list_price(result) and adds_up(result) }
   claim if succeeds {
-    result.discounted_price.units == cents_after(terms.discounts, result.list_price.units)
+    result.discounted_price.units
+        == max(cents_after(terms.discounts, result.list_price.units) - terms.trade_in.units, 0)
       and result.discounted_price <= result.list_price
   }
 
@@ -98,8 +99,17 @@ spec fn has_right_lines(quote: Quote, catalog: Catalog, code: Str, terms: Terms)
   items = quote.configuration.items
   lists_hardware(quote.hardware, picks, items)
     and lists_charges(quote.charges, picks, quote.hardware_price.units)
-    and lists_discounts(quote.discounts, terms.discounts, quote.list_price.units, code.size)
+    and has_right_discounts(quote.discounts, terms, quote.list_price.units, code.size)
     and lists_copper(quote.surcharges, items, catalog.copper_base_per_kg, terms.copper_per_kg)
+}
+
+// The percentages come first, and then any trade-in.
+spec fn has_right_discounts(lines: [Line], terms: Terms, list_price: Int, code_size: Int) -> Bool {
+  shares = terms.discounts.size
+  left = cents_after(terms.discounts, list_price)
+  shares <= lines.size
+    and lists_discounts(lines[..shares], terms.discounts, list_price, code_size)
+    and lists_trade_in(lines[shares..], terms.trade_in, left, code_size)
 }
 
 spec fn adds_up(quote: Quote) -> Bool {
@@ -107,4 +117,22 @@ spec fn adds_up(quote: Quote) -> Bool {
     and quote.list_price.units == quote.hardware_price.units + cents_in(quote.charges)
     and quote.discounted_price.units == quote.list_price.units + cents_in(quote.discounts)
     and quote.net_price.units == quote.discounted_price.units + cents_in(quote.surcharges)
+}
+
+// With `terms.trade_in` at 0, this compares a trade-in with none.
+pub proof fn larger_trade_in_never_costs_more(
+  catalog: Catalog,
+  code: Str,
+  terms: Terms,
+  larger: Price,
+) {
+  require terms.trade_in <= larger
+
+  // The price doesn't rise, fall by more than the extra offer, or lose any of its surcharge.
+  claim if quote(catalog, code, terms) returns before
+      and quote(catalog, code, Terms { ..terms, trade_in: larger }) returns after {
+    0 <= after.net_price.units <= before.net_price.units
+      and before.net_price.units - after.net_price.units <= larger.units - terms.trade_in.units
+      and cents_in(before.surcharges) == cents_in(after.surcharges) <= after.net_price.units
+  }
 }
