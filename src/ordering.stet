@@ -11,7 +11,7 @@ import ./lines { copper_cents }
 import ./parts_list {
   PartTotal, has_each_code, items_of, list_parts, lists_parts, units_delivered, units_in,
 }
-import ./quoting { Quote, Terms, quote }
+import ./quoting { Quote, Terms, has_right_discounted_price, has_right_list_price, quote }
 import ./refusal { Refusal }
 
 // An entry's prices. All but `total` are for one controller.
@@ -72,7 +72,18 @@ fn quote_lines(catalog: Catalog, lines: [OrderLine], terms: Terms) -> OrderQuote
 
   claim if succeeds { result.controllers == controllers_in(lines) }
   claim if succeeds {
+    with_volume_discount(terms, catalog, result.controllers) returns _
+  }
+
+  claim if succeeds {
     are_quotes_on(result.quotes, catalog, with_volume_discount(terms, catalog, result.controllers))
+  }
+
+  claim if succeeds {
+    order_terms = with_volume_discount(terms, catalog, result.controllers)
+    every _, priced in result.quotes {
+      has_right_list_price(priced) and has_right_discounted_price(priced, order_terms)
+    }
   }
 
   // The rest of the order has no effect on a controller's parts, layout or surcharge.

@@ -41,9 +41,7 @@ pub fn quote(catalog: Catalog, code: Str, terms: Terms) -> Quote {
   claim if configure(catalog, code) succeeds { succeeds or fails TooLarge(_) }
   claim if succeeds { has_right_list_price(result) and adds_up(result) }
   claim if succeeds {
-    result.discounted_price.units
-        == max(cents_after(terms.discounts, result.list_price.units) - terms.trade_in.units, 0)
-      and result.discounted_price <= result.list_price
+    has_right_discounted_price(result, terms) and result.discounted_price <= result.list_price
   }
 
   claim if succeeds {
@@ -88,10 +86,15 @@ pub fn quote(catalog: Catalog, code: Str, terms: Terms) -> Quote {
   }
 }
 
-spec fn has_right_list_price(quote: Quote) -> Bool {
+pub spec fn has_right_list_price(quote: Quote) -> Bool {
   hardware = hardware_cents(quote.configuration.picks, quote.configuration.items)
   quote.hardware_price.units == hardware
     and quote.list_price.units == hardware + charge_cents(quote.configuration.picks, hardware)
+}
+
+pub spec fn has_right_discounted_price(quote: Quote, terms: Terms) -> Bool {
+  left = cents_after(terms.discounts, quote.list_price.units)
+  quote.discounted_price.units == max(left - terms.trade_in.units, 0)
 }
 
 spec fn has_right_lines(quote: Quote, catalog: Catalog, code: Str, terms: Terms) -> Bool {

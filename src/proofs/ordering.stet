@@ -1,4 +1,5 @@
-// Shows that only the number of each code matters to an order, and not how its entries are written.
+// Shows that only the number of each code matters to an order, and not how its entries are written,
+// and that a larger trade-in never raises its total.
 part of ordering
 
 spec fn is_for(line: OrderLine, code: Str) -> Bool { line is :entry(entry) and entry.code == code }
@@ -104,4 +105,49 @@ proof fn sum_without_code(lines: [OrderLine], code: Str, figure: fn(Str) -> Int)
 proof fn ordered_without_code(lines: [OrderLine], gone: Str, code: Str) {
   claim ordered(without_code(lines, gone), code)
     == if code == gone { 0 } else { ordered(lines, code) }
+}
+
+pub proof fn larger_trade_in_never_raises_total(
+  catalog: Catalog,
+  lines: [OrderLine],
+  terms: Terms,
+  larger: Price,
+) {
+  require terms.trade_in <= larger
+
+  spec more = Terms { ..terms, trade_in: larger }
+
+  claim if quote_lines(catalog, lines, terms) returns before
+      and quote_lines(catalog, lines, more) returns after {
+    after.total <= before.total
+  }
+
+  if quote_lines(catalog, lines, terms) returns before
+      and quote_lines(catalog, lines, more) returns after
+      and with_volume_discount(terms, catalog, before.controllers) returns one
+      and with_volume_discount(more, catalog, after.controllers) returns other {
+    // Both reach the same volume step, so each code's terms differ only in the trade-in.
+    prove before.controllers == after.controllers
+    prove identical(other, Terms { ..one, trade_in: larger })
+    prove every line in lines {
+      if line is :entry(entry) {
+        (after.quotes.get(entry.code)?.net_price.units else 0)
+          <= (before.quotes.get(entry.code)?.net_price.units else 0)
+      }
+    }
+
+    sum_is_no_more(
+      lines,
+      code => after.quotes.get(code)?.net_price.units else 0,
+      code => before.quotes.get(code)?.net_price.units else 0,
+    )
+  }
+}
+
+proof fn sum_is_no_more(lines: [OrderLine], f: fn(Str) -> Int, g: fn(Str) -> Int) {
+  require every line in lines {
+    if line is :entry(entry) { f(entry.code) <= g(entry.code) }
+  }
+
+  claim sum_over(lines, f) <= sum_over(lines, g)
 }
