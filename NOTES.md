@@ -2,6 +2,7 @@
 
 ## Open questions
 1. **May a trade-in reduce the copper surcharge?** Its ticket lets the net price fall to 0.00, but SPEC.md and rule 4 say that the surcharge is never discounted, and the ticket doesn't mention them. So the rule is kept, and a trade-in stops at the surcharge. For acme, with copper at 9.20 and `--trade-in 700`, RC5-K1D-XXXX-00 gets 605.62 off and costs 3.85, not 0.00. The two only differ where there's a surcharge, and the offer is more than the other discounts left.
+2. **Does any program of yours `match` on every case of a line's `Basis`?** The ticket wants the amount offered as a basis, and also no change to programs that give no trade-in. The basis is a new case, `offered`, so such a `match` needs one more arm, and the compiler points to it.
 
 ## Rules that must always hold
 1. Every module that I'm quoted has a place in a rack that I'm quoted, no rack is overfull, and the supplies cover all the power that's drawn.
