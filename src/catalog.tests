@@ -57,6 +57,25 @@ test "a misspelled field, a repeated name or a number out of range is refused" {
   expect fault_after(`"DI-16": 1`, `"DI-16": 0`).ends_with(`line 29": must be at least 1`)
 }
 
+test "a price can't have a third decimal place, even if it's 0" {
+  written = each(`1.250`, `"1.250"`, `"1\u002e250"`, `850.000`, `0.000`, `1.250e3`)
+  expect fault_after(`850.00`, written)
+    == `"groups[0].options.*.price, line 21": must have at most 2 digits after the point`
+  expect fault_after(`1180.00`, written)
+    == `"parts.*.price, line 6": must have at most 2 digits after the point`
+}
+
+test "a price's other spellings are read by their value" {
+  written = each(`1250`, `1250.0`, `"1250.00"`, `1.25e3`, `1.25E+0003`, `1250000e-3`)
+  expect sample_with(`1180.00`, written).parts["CPU-2"].price == 1250
+}
+
+test "watts, weights and percentages may have more decimal places than a price" {
+  expect fault_after(`"watts": 2.5`, `"watts": 2.500`) == "accepted"
+  expect fault_after(`"copper_kg": 0.05`, `"copper_kg": 0.05000`) == "accepted"
+  expect fault_after(`percent": 12.5`, `percent": 12.500`) == "accepted"
+}
+
 test "the highest volume step that's reached applies" {
   catalog = sample()
   expect catalog.volume_discount(each(0, 1, 9)) is none
