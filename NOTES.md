@@ -18,6 +18,7 @@
 11. An order is priced whole or not at all, and I'm told every faulty line.
 12. A trade-in never takes off more than I offered, and never makes a price negative.
 13. A larger trade-in never gives a higher price.
+14. I never get a quote from a price or a trade-in that's written with more than two decimals.
 
 ## Other rules
 - A code has to match the catalog exactly, in its case and its separators. Nothing is trimmed.
@@ -40,4 +41,5 @@
 - Like the catalog's other whole numbers, a step's `from` is written with no point or exponent, so 10.0 is refused.
 - A trade-in above 0 has its line even if nothing is left to take off.
 - A code whose quote is too large without a trade-in is refused with one too. An order's totals only have to fit after it.
-- A trade-in is read by its value, like the copper price, so 10.500 is 10.50 and 1e2 is 100. One whose cents don't fit in 64 bits exits with 2.
+- In a price or a trade-in, the digits after the point are counted as written, up to any exponent. So 1.250e3 is refused, while 1.25e3 is 1250 and 1e2 is 100.
+- A trade-in whose cents don't fit in 64 bits exits with 2.

@@ -1,6 +1,7 @@
 // The user's catalog: the parts, the groups of an order code and the discounts.
 import json { Json }
 import ./amounts { Count, Kilograms, Percent, PercentOff, Price, PricePerKg, Quantity, Watts }
+import ./spelling { check_prices }
 
 pub type PartKind = module | rack | supply | accessory
 
@@ -94,6 +95,7 @@ pub data InvalidCatalog { message: Text }
 // A misspelled field is refused, since skipping it could drop a requirement from every quote.
 pub fn Catalog.read(source: [u8]) -> Catalog fails InvalidCatalog {
   draft = json.decode_strict<Draft>(source) catch e { fail InvalidCatalog { message: "{e}" } }
+  check_prices(source) catch e { fail InvalidCatalog { message: "{e}" } }
   Catalog.new(draft)
 }
 

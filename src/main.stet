@@ -4,25 +4,27 @@
 import cli
 import io
 import ordercode {
-  Catalog, EmptyOrder, FaultyOrder, Price, PricePerKg, Refusal, Terms, TooLarge, quote,
-  quote_order_text,
+  Catalog, EmptyOrder, FaultyOrder, PricePerKg, Refusal, Terms, TooLarge, quote, quote_order_text,
 }
 import system
 import ./report { fault_text, order_csv, order_text, quote_text, quote_too_large, refusal_text }
+import ./spelling { TypedAmount }
 
 // Prices a controller's order code, or a whole order.
 data Arguments {
-  catalog: cli.File,    // the catalog, in JSON
-  code: Text?,          // the order code, unless there's --order
-  order: cli.File?,     // an order, with a quantity and a code on each line
-  copper: PricePerKg,   // today's price for a kilogram of copper
-  customer: Text?,      // whose discounts to give, if anyone's
-  trade_in: Price = 0,  // an amount off each controller, in the catalog's currency
-  csv: Bool,            // print only the order's rows, as CSV
+  catalog: cli.File,   // the catalog, in JSON
+  code: Text?,         // the order code, unless there's --order
+  order: cli.File?,    // an order, with a quantity and a code on each line
+  copper: PricePerKg,  // today's price for a kilogram of copper
+  customer: Text?,     // whose discounts to give, if anyone's
+  // an amount off each controller, in the catalog's currency (at least 0)
+  trade_in: TypedAmount = TypedAmount { value: 0 },
+  csv: Bool,  // print only the order's rows, as CSV
 }
   where code is none or order is none, "CODE can't be combined with --order",
     code is not none or order is not none, "CODE or --order is needed",
-    not csv or order is not none, "--csv needs --order"
+    not csv or order is not none, "--csv needs --order",
+    trade_in.value >= 0, "--trade-in must be at least 0"
 
 Arguments is cli.Cli {
   catalog as "CATALOG"
@@ -81,7 +83,7 @@ fn main() -> u8 {
   source = io.read(arguments.catalog.path()) catch e { return report_error(2, "{e}") }
   catalog = Catalog.read(source) catch e { return report_error(2, "invalid catalog: {e.message}") }
 
-  var terms = Terms { copper_per_kg: arguments.copper, trade_in: arguments.trade_in }
+  var terms = Terms { copper_per_kg: arguments.copper, trade_in: arguments.trade_in.value }
   if arguments.customer is some(id) {
     terms.discounts =
       catalog.customers.get(id) else return report_error(2, "there's no customer {id}")
