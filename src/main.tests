@@ -160,6 +160,23 @@ test "both a code and an order, or neither, exits with 2" with scenarios {
   })
 }
 
+test "a flag that's given twice exits with 2, even if its values agree" with scenarios {
+  (arguments, flag) = each(
+    ("--order order --order more --copper 9.20", "--order"),
+    ("--order order --copper 9.20 --order order", "--order"),
+    ("--order order --copper 9.20 --csv --csv", "--csv"),
+    ("RC5-K1D-DRDX-1B --copper 9.20 --trade-in 100 --trade-in 50", "--trade-in"),
+    ("--trade-in 0 RC5-K1D-DRDX-1B --copper 9.20 --trade-in=0", "--trade-in"),
+    ("RC5-K1D-DRDX-1B --copper 9.20 --customer acme --customer brightwater", "--customer"),
+    ("RC5-K1D-DRDX-1B --copper 9.20 --copper=9.20", "--copper"),
+  )
+  with_tool(() => {
+    write_file("order", sample_order)
+    write_file("more", "1 RC5-K1D-XXXX-00")
+    expect run_command("catalog {arguments}") == failure(2, "{flag} was given twice (see --help)")
+  })
+}
+
 test "wrong volume steps exit with 2" with scenarios {
   (steps, message) = each(
     (`{"name": "V", "from": 1, "percent": 3}`, "must be at least 2"),
