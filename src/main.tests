@@ -1,4 +1,5 @@
 // These tests run the real main on a simulated machine.
+import random
 import server/scenarios { CommandResult, run_command, write_file }
 import ./sample { sample_json, sample_json_with_steps }
 
@@ -174,6 +175,28 @@ test "a flag that's given twice exits with 2, even if its values agree" with sce
     write_file("order", sample_order)
     write_file("more", "1 RC5-K1D-XXXX-00")
     expect run_command("catalog {arguments}") == failure(2, "{flag} was given twice (see --help)")
+  })
+}
+
+test "any flag that --help lists is taken once and refused twice, wherever it stands" (seed: u64)
+    with scenarios {
+  with_tool(() => {
+    var rng = random.new(seed)
+    var flags: List<Text> = [
+      "--order order", "--copper 9.20", "--customer acme", "--trade-in 100", "--csv",
+    ]
+    listed = run_command("--help").stdout.lines().filter(line => line.starts_with("  --"))
+    expect listed.map(line => line.trim().cut(' ').0) == flags.map(flag => flag.cut(' ').0)
+
+    write_file("order", sample_order)
+    rng.shuffle(edit flags)
+    expect run_command("catalog {flags.join(" ")}").exit_code == 0
+
+    again = flags[rng.below(flags.size)].replace(" ", if rng.chance(0.5) { "=" } else { " " })
+    flags.insert(rng.below(flags.size + 1), again)
+    name = again.replace("=", " ").cut(' ').0
+    expect run_command("catalog {flags.join(" ")}")
+      == failure(2, "{name} was given twice (see --help)")
   })
 }
 
