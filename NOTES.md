@@ -18,7 +18,7 @@
 11. An order is priced whole or not at all, and I'm told every faulty line.
 12. A trade-in never takes off more than I offered, and never makes a price negative.
 13. A larger trade-in never gives a higher price.
-14. I never get a quote from a price or a trade-in that's written with more than two decimals.
+14. I never get a quote from a flag that's given twice, or from a price or a trade-in that's written with more than two decimals.
 
 ## Other rules
 - A code has to match the catalog exactly, in its case and its separators. Nothing is trimmed.

@@ -78,8 +78,21 @@ fn print_text(text: Str) -> u8 {
   0
 }
 
+fn read_arguments() -> Arguments {
+  arguments = cli.read<Arguments>("ordercode", reject_repeats: true)
+
+  // `reject_repeats` only covers the flags that take a value. Any word after -- is an operand.
+  words = Env.args()
+  flags_end = words.find_where(word => word == "--") else words.size
+  if words[..flags_end].count(word => word == "--csv") > 1 {
+    fail cli.invalid("ordercode", "--csv was given twice")
+  }
+
+  arguments
+}
+
 fn main() -> u8 {
-  arguments = cli.read<Arguments>("ordercode") catch e { return cli.report(e) }
+  arguments = read_arguments() catch e { return cli.report(e) }
   source = io.read(arguments.catalog.path()) catch e { return report_error(2, "{e}") }
   catalog = Catalog.read(source) catch e { return report_error(2, "invalid catalog: {e.message}") }
 

@@ -200,6 +200,14 @@ test "any flag that --help lists is taken once and refused twice, wherever it st
   })
 }
 
+test "a catalog that's named --csv is no second flag" with scenarios {
+  with_tool(() => {
+    write_file("--csv", sample_json)
+    expect run_order(sample_order, "catalog --csv")
+      == run_command("--order order --copper 9.20 --csv -- --csv")
+  })
+}
+
 test "wrong volume steps exit with 2" with scenarios {
   (steps, message) = each(
     (`{"name": "V", "from": 1, "percent": 3}`, "must be at least 2"),
