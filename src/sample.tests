@@ -20,6 +20,12 @@ pub fn sample_json_with_steps(steps: Str?) -> Text {
   if steps is some(list) { "{before}, \"volume_discounts\": [{list}]}" } else { "{before}}" }
 }
 
+// The example catalog's text with a 7.5 W supply as its last part.
+pub fn sample_json_with_weak_supply() -> Text {
+  weak = `{"name": "7.5 W supply", "kind": "supply", "price": 60.00, "slots": 1, "watts": 7.5}`
+  sample_json.replace("\n  },\n  \"groups\"", ", \"PS-7\": {weak}}, \"groups\"")
+}
+
 // These parts are named by their sizes, as in R4, M2 and S75.
 pub fn rack(slots: Count, price: Price) -> Part {
   Part { name: "R{slots}", kind: :rack, price, slots }
@@ -44,7 +50,7 @@ pub fn requiring(parts: [(Text, Quantity)]) -> Option {
 }
 
 // Each part's id is its name. The catalog's only code has a letter for each option, as in ABC.
-pub fn catalog_of(parts: [Part], options: [Option]) -> Catalog {
+pub fn draft_of(parts: [Part], options: [Option]) -> Draft {
   var groups = List<Group>()
   for at, option in options {
     letter: Text = "ABC"[at..at + 1]
@@ -52,5 +58,9 @@ pub fn catalog_of(parts: [Part], options: [Option]) -> Catalog {
   }
 
   by_id = Map.of(parts, part => (part.name, part))
-  Catalog.new(Draft { currency: "EUR", copper_base_per_kg: 1.50, parts: by_id, groups })
+  Draft { currency: "EUR", copper_base_per_kg: 1.50, parts: by_id, groups }
+}
+
+pub fn catalog_of(parts: [Part], options: [Option]) -> Catalog {
+  Catalog.new(draft_of(parts, options))
 }

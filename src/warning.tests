@@ -1,0 +1,106 @@
+// Tests the warning that a controller is beyond the limit for the cheapest racks and supplies.
+import json
+import server/scenarios { CommandResult, run_command, write_file }
+import ./catalog { Option, Part }
+import ./main
+import ./sample {
+  draft_of, including, module_of, never_added, rack, requiring, sample_json,
+  sample_json_with_weak_supply, supply,
+}
+
+fn with_tool(scene: fn()) {
+  weak = sample_json_with_weak_supply()
+  files = [("catalog", sample_json.bytes), ("weak", weak.bytes)]
+  scenarios.run(main.main, autostart: false, files: files, scene)
+}
+
+fn run_code(parts: [Part], options: [Option]) -> CommandResult {
+  write_file("drawn", json.encode(draft_of(parts, options)))
+  run_command("drawn {"ABC"[..options.size]} --copper 9.20")
+}
+
+fn run_order(order: Str, arguments: Str) -> CommandResult {
+  write_file("order", order)
+  run_command("{arguments} --order order --copper 9.20")
+}
+
+// What follows the label in the first row that begins with it.
+fn figure(ran: CommandResult, label: Str) -> Text {
+  expect ran.exit_code == 0
+  row = ran.stdout.lines().first_where(line => line.starts_with(label)) else panic("it's printed")
+  row[label.size..].trim()
+}
+
+// The net price, and all that's on standard error.
+fn outcome(ran: CommandResult) -> (Text, Text) { (figure(ran, "Net price"), ran.stderr) }
+
+fn warning(why: Str, line: Int? = none) -> Text {
+  place = if line is some(number) { "line {number}: " } else { "" }
+  missed = "a cheaper way to add racks and supplies, or a way to fit, may have been missed"
+  "ordercode: warning: {place}{missed}, since {why}\n"
+}
+
+fn too_weak(name: Str) -> Text { "eight of \"{name}\" wouldn't cover the lack of power" }
+
+const many_racks = "more than six rack models may be added"
+
+fn wide_module(name: Str) -> Text { "a module is wider than four slots: \"{name}\"" }
+
+test "a weak supply in the catalog brings a warning, if eight wouldn't do" with scenarios {
+  with_tool(() => {
+    expect outcome(run_command("weak RC5-C2A-MMMM-00 --copper 9.20"))
+      == ("4936.68", warning(too_weak("7.5 W supply")))
+    expect outcome(run_command("weak RC5-C2A-MMRR-00 --copper 9.20")) == ("3809.18", "")
+    expect outcome(run_command("catalog RC5-C2A-MMMM-00 --copper 9.20")) == ("4907.06", "")
+  })
+}
+
+test "a refusal for lack of room is followed by its warning" with scenarios {
+  parts = [never_added(rack(4, 100)), module_of(1, 100), supply(75, 2, 235), supply(30, 1, 130)]
+  options = [including([("R4", 1)]), requiring([("M1", 1)])]
+  refusal = """
+    ordercode: position 2: there's no room for "S12", and no rack that may be added would hold it
+      AB
+       ^
+    """
+  with_tool(() => {
+    expect run_code(parts[..] + [supply(12, 1, 70)], options)
+      == CommandResult { exit_code: 1, stderr: "{refusal}\n{warning(too_weak("S12"))}" }
+    expect outcome(run_code(parts, options)) == ("375.00", "")
+  })
+}
+
+test "a seventh rack model brings a warning" with scenarios {
+  parts = [module_of(3), module_of(2), rack(4, 100), rack(3, 80)]
+  dear = [10, 11, 12, 13, 14].map(slots => rack(slots, 900))
+  options = [including([("R4", 1), ("R3", 1)]), requiring([("M3", 1)]), requiring([("M2", 2)])]
+  with_tool(() => {
+    expect outcome(run_code(parts[..] + dear, options)) == ("110.00", warning(many_racks))
+    expect outcome(run_code(parts[..] + dear[..4], options)) == ("30.00", "")
+  })
+}
+
+test "a wide module brings a warning, unless nothing is added" with scenarios {
+  modules = [module_of(5), module_of(3)]
+  options = [including([("R6", 1), ("R5", 1)]), requiring([("M5", 1)]), requiring([("M3", 2)])]
+  with_tool(() => {
+    expect outcome(run_code(modules[..] + [rack(6, 120), rack(5, 100)], options))
+      == ("130.00", warning(wide_module("M5")))
+    expect outcome(run_code(modules[..] + [rack(5, 100), rack(6, 120)], options)) == ("30.00", "")
+  })
+}
+
+test "in an order, the warning has its line's number" with scenarios {
+  order = "1 RC5-K1D-XXXX-00\n2 RC5-C2A-MMMM-00"
+  rows = """
+    line,quantity,code,list,discounts,surcharge,net,total
+    1,1,RC5-K1D-XXXX-00,850.00,0.00,3.85,853.85,853.85
+    2,2,RC5-C2A-MMMM-00,4922.20,0.00,14.48,4936.68,9873.36
+    """
+  with_tool(() => {
+    stderr = warning(too_weak("7.5 W supply"), line: 2)
+    ran = run_order(order, "weak")
+    expect figure(ran, "Order total") == "10727.21  EUR" and ran.stderr == stderr
+    expect run_order(order, "weak --csv") == CommandResult { stdout: "{rows}\n", stderr }
+  })
+}
