@@ -1,12 +1,15 @@
 // Tests the warning that a controller is beyond the limit for the cheapest racks and supplies.
 import json
+import random
 import server/scenarios { CommandResult, run_command, write_file }
+import ./amounts { Fine, Money, Quantity }
 import ./catalog { Option, Part }
 import ./main
 import ./sample {
   draft_of, including, module_of, never_added, rack, requiring, sample_json,
   sample_json_with_weak_supply, supply,
 }
+import ./ways { best_way }
 
 fn with_tool(scene: fn()) {
   weak = sample_json_with_weak_supply()
@@ -42,9 +45,13 @@ fn warning(why: Str, line: Int? = none) -> Text {
 
 fn too_weak(name: Str) -> Text { "eight of \"{name}\" wouldn't cover the lack of power" }
 
+const many_modules = "more than 32 modules and ordered supplies take slots"
+const many_supplies = "more than four supply models may be added"
 const many_racks = "more than six rack models may be added"
 
 fn wide_module(name: Str) -> Text { "a module is wider than four slots: \"{name}\"" }
+
+fn wide_supply(name: Str) -> Text { "a supply is wider than four slots: \"{name}\"" }
 
 test "a weak supply in the catalog brings a warning, if eight wouldn't do" with scenarios {
   with_tool(() => {
@@ -102,5 +109,105 @@ test "in an order, the warning has its line's number" with scenarios {
     ran = run_order(order, "weak")
     expect figure(ran, "Order total") == "10727.21  EUR" and ran.stderr == stderr
     expect run_order(order, "weak --csv") == CommandResult { stdout: "{rows}\n", stderr }
+  })
+}
+
+// The parts are in the catalog's order. `ordered` has a part for each unit.
+data Controller { parts: List<Part>, ordered: List<Part> }
+
+type Edge = modules | module_width | rack_models | supply_models | supply_width | supply_watts
+
+// It's close to that edge of the limit, on either side, and otherwise small enough for the model.
+fn drawn_controller(edge: Edge, seed: u64) -> Controller {
+  var rng = random.new(seed), parts = List<Part>(), ordered = List<Part>()
+  racks = if edge == :rack_models { 6 + rng.below(3) } else { 1 + rng.below(3) }
+  for slots in rng.sample([3, 4, 5, 6, 7, 8, 9, 10], racks) {
+    price = Money.units(slots + rng.below(3))
+    parts.push(Part { ..rack(slots, price), added_as_needed: rng.chance(0.8) })
+    if rng.chance(0.25) { ordered.push(parts[parts.size - 1]) }
+  }
+
+  supplies = if edge == :supply_models { 4 + rng.below(2) } else { 1 + rng.below(2) }
+  for watts in rng.sample([4, 5, 6, 7, 11], supplies) {
+    slots = if edge == :supply_width { 3 + rng.below(3) } else { rng.below(3) }
+    part = supply(Fine.units(watts * 10_000), slots, Money.units(watts + rng.below(3)))
+    parts.push(Part { ..part, added_as_needed: rng.chance(0.9) })
+    if rng.chance(0.1) { ordered.push(parts[parts.size - 1]) }
+  }
+
+  if edge == :supply_watts { parts.push(supply(0.75, rng.below(2), 1)) }
+
+  widths = if edge == :module_width { [2, 3, 4, 5] } else { [1, 2, 3, 4] }
+  modules = widths.map(slots => module_of(slots, Fine.units(rng.below(4) * 10_000)))
+  parts += modules
+  for _ in 0..=rng.below(4) { ordered.push(modules[rng.below(4)]) }
+  if edge == :modules {
+    filler = Part { ..module_of(1), name: "Filler" }
+    parts += [filler, never_added(rack(30, 1))]
+    ordered.grow_by(30, filler)
+    ordered.push(parts[parts.size - 1])
+  }
+
+  rng.shuffle(edit parts)
+  Controller { parts, ordered }
+}
+
+fn Controller.offered(self) -> List<Part> {
+  @parts.filter(part => part.kind != :module and part.added_as_needed)
+}
+
+// Each part of the limit that it passes, by README.md's words.
+fn Controller.passed(self) -> List<Text> {
+  housed = @ordered.filter(part => part.kind != :rack and part.slots > 0)
+  lacking = @ordered.sum(part => part.watts_drawn() - part.watts_given())
+  supplies = @offered().filter(part => part.kind == :supply and lacking > 0)
+  var passed = List<Text>()
+  if housed.size > 32 { passed.push(many_modules) }
+  if @offered().count(part => part.kind == :rack) > 6 { passed.push(many_racks) }
+  if supplies.size > 4 { passed.push(many_supplies) }
+  for part in (housed + supplies).filter(part => part.slots > 4) {
+    passed.push(if part.kind == :module { wide_module(part.name) } else { wide_supply(part.name) })
+  }
+
+  passed + supplies.filter(part => part.watts * 8 < lacking).map(part => too_weak(part.name))
+}
+
+fn Controller.run(self) -> CommandResult {
+  counts = @ordered.map(unit => (unit.name, Quantity(@ordered.count(other => other == unit))))
+  run_code(@parts, [requiring(counts)])
+}
+
+test "with no warning, no cheaper way would do, and a refused controller wouldn't fit" (
+  edge: Edge,
+  seed: u64,
+) with scenarios {
+  controller = drawn_controller(edge, seed)
+  with_tool(() => {
+    ran = controller.run()
+    if ran.stderr.contains("ordercode: warning:") { return }
+    if best_way(controller.ordered, controller.offered()) is some(way) {
+      expect figure(ran, "Net price") == (controller.ordered + way).sum(part => part.price).text()
+    } else {
+      expect ran.exit_code == 1
+    }
+  })
+}
+
+test "a warning comes just with added parts or a lack of room, and names a limit that's passed" (
+  edge: Edge,
+  seed: u64,
+) with scenarios {
+  controller = drawn_controller(edge, seed)
+  with_tool(() => {
+    ran = controller.run()
+    is_at_stake = if ran.exit_code == 0 {
+      figure(ran, "Net price") != controller.ordered.sum(part => part.price).text()
+    } else {
+      ran.stderr.contains("there's no room")
+    }
+
+    is_due = is_at_stake and not controller.passed().is_empty()
+    expect ran.stderr.count("ordercode: warning:") == if is_due { 1 } else { 0 }
+    expect not is_due or controller.passed().any(why => ran.stderr.ends_with(warning(why)))
   })
 }
