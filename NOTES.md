@@ -19,6 +19,7 @@
 12. A trade-in never takes off more than I offered, and never makes a price negative.
 13. A larger trade-in never gives a higher price.
 14. I never get a quote from a flag that's given twice, or from a price or a trade-in that's written with more than two decimals.
+15. If cheaper racks and supplies would do, or a controller that's refused for lack of room would fit, I'm warned.
 
 ## Other rules
 - A code has to match the catalog exactly, in its case and its separators. Nothing is trimmed.

@@ -14,6 +14,7 @@ import ./src/ordering
 import ./src/parts_list
 import ./src/quoting
 import ./src/refusal
+import ./src/warning
 
 // Prices the code, line by line.
 pub fn quote(catalog: Catalog, code: Str, terms: Terms) -> Quote fails Refusal | TooLarge {
@@ -79,6 +80,7 @@ pub type Item = items.Item
 pub type Source = items.Source
 pub type Bay = layout.Bay
 pub type Fitting = layout.Fitting
+pub type Warning = warning.Warning
 
 // Failures.
 pub type InvalidCatalog = catalogs.InvalidCatalog

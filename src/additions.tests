@@ -46,6 +46,7 @@ test "the power is blamed if the ordered parts alone would just fit" {
   expect quoted(parts, kit_options()) fails Refusal {
     at: Span { start: 1, end: 2 },
     reason: :no_rack("S30"),
+    warning: none,
   }
 }
 

@@ -12,6 +12,7 @@ import ./sizing {
   additions_for, can_be_completed, is_addable, is_added_for, is_powered, is_shortage,
   wastes_no_supply,
 }
+import ./warning { Warning }
 
 // Only a Configuration can be priced, so every quote keeps these claims.
 pub type Configuration {
@@ -19,6 +20,7 @@ pub type Configuration {
   pub readonly picks: List<Pick>,
   pub readonly items: List<Item>,
   pub readonly layout: List<Bay>,
+  pub readonly warning: Warning?,  // Cheaper racks and supplies may have been missed.
 }
   claim are_compatible(@picks)
   claim is_powered(@items) and wastes_no_supply(@items)
@@ -99,7 +101,13 @@ pub fn configure(catalog: Catalog, code: Str) -> Configuration {
   }
 
   added = additions_for(catalog, picks, ordered)
-  Configuration { code, picks, items: ordered + added.items, layout: added.layout }
+  Configuration {
+    code,
+    picks,
+    items: ordered + added.items,
+    layout: added.layout,
+    warning: added.warning,
+  }
 }
 
 pub data Power { drawn: Watts, given: Watts }

@@ -4,10 +4,13 @@
 import cli
 import io
 import ordercode {
-  Catalog, EmptyOrder, FaultyOrder, PricePerKg, Refusal, Terms, TooLarge, quote, quote_order_text,
+  Catalog, EmptyOrder, Fault, FaultyOrder, LineNumber, PricePerKg, Refusal, Terms, TooLarge,
+  Warning, quote, quote_order_text,
 }
 import system
-import ./report { fault_text, order_csv, order_text, quote_text, quote_too_large, refusal_text }
+import ./report {
+  fault_text, order_csv, order_text, quote_text, quote_too_large, refusal_text, warning_text,
+}
 import ./spelling { TypedAmount }
 
 // Prices a controller's order code, or a whole order.
@@ -40,37 +43,56 @@ fn report_error(exit_code: u8, message: Str) -> u8 {
   io.report(exit_code, "ordercode: {system.unquoted_line(message)}")
 }
 
+// Warnings are printed last, so that a long quote doesn't push them off the screen.
+fn print_warning(warning: Warning?, line: LineNumber? = none) {
+  if warning is some(given) { io.print_error("ordercode: {warning_text(given, line)}") }
+}
+
 fn print_quote(catalog: Catalog, code: Str, terms: Terms) -> u8 {
-  text = quote_text(quote(catalog, code, terms)) catch e {
+  {
+    priced = quote(catalog, code, terms)
+    exit_code = print_text(quote_text(priced))
+    print_warning(priced.configuration.warning)
+    exit_code
+  } catch e {
     match e {
-      Refusal(refusal) => io.print_error("ordercode: {refusal_text(refusal, code)}")
+      Refusal(refusal) => {
+        io.print_error("ordercode: {refusal_text(refusal, code)}")
+        print_warning(refusal.warning)
+      }
       TooLarge(_) => io.print_error("ordercode: {quote_too_large}")
     }
 
-    return 1
+    1
   }
-
-  print_text(text)
 }
 
 fn print_order(catalog: Catalog, path: Path, terms: Terms, as_csv: Bool) -> u8 {
   source = io.read(path) catch e { return report_error(2, "{e}") }
-  text = {
+  {
     order = quote_order_text(catalog, source, terms)
-    if as_csv { order_csv(order) } else { order_text(order) }
+    exit_code = print_text(if as_csv { order_csv(order) } else { order_text(order) })
+    for row in order.rows {
+      print_warning(order.quotes[row.code].configuration.warning, row.line)
+    }
+
+    exit_code
   } catch e {
     match e {
       EmptyOrder(_) => return report_error(2, "the order has no entries")
-      FaultyOrder(faulty) => for fault in faulty.faults {
-        io.print_error("ordercode: {fault_text(fault)}")
-      }
+      FaultyOrder(faulty) => print_faults(faulty.faults)
       TooLarge(_) => io.print_error("ordercode: the order's totals are too large")
     }
 
-    return 1
+    1
   }
+}
 
-  print_text(text)
+fn print_faults(faults: [Fault]) {
+  for fault in faults { io.print_error("ordercode: {fault_text(fault)}") }
+  for fault in faults {
+    if fault.problem is :refused(_, refusal) { print_warning(refusal.warning, fault.line) }
+  }
 }
 
 fn print_text(text: Str) -> u8 {

@@ -7,6 +7,7 @@ import ./quoting { Terms, quote }
 import ./refusal { Reason, Refusal, Span }
 import ./report { quote_text }
 import ./sample { sample }
+import ./warning { Warning }
 import ./ways { best_way, can_house_by_adding }
 
 table Id   | kind: PartKind {
@@ -163,10 +164,14 @@ fn World.housings(self, ids: [Id]) -> List<List<Id>> {
   ways
 }
 
-// The order is within README.md's limit. A world's parts are always few and narrow enough.
-fn World.is_ordinary(self, ids: [Id]) -> Bool {
-  ids.count(id => id.kind != :rack and @slots(id) > 0) <= 32
-    and @addable(:supply).all(supply => 8 * @watts(supply) >= @lacking(ids))
+// The parts of README.md's limit that the order passes. A world's parts are always few and narrow
+// enough.
+fn World.passed(self, ids: [Id]) -> List<Warning> {
+  var passed = @addable(:supply)
+    .filter(supply => 8 * @watts(supply) < @lacking(ids))
+    .map(supply => Warning.weak_supply(supply.name))
+  if ids.count(id => id.kind != :rack and @slots(id) > 0) > 32 { passed.push(:many_modules) }
+  passed
 }
 
 fn World.parts(self, ids: [Id]) -> List<Part> {
@@ -196,7 +201,7 @@ fn World.additions(self, ids: [Id]) -> List<Id> fails Refusal {
     fail Refusal { at: @last_to_bring(id => @draws(id)), reason }
   }
 
-  is_exact = @is_ordinary(ids)
+  is_exact = @passed(ids).is_empty()
   best = if is_exact {
     @best_way(ids)
   } else {
@@ -300,10 +305,21 @@ fn World.terms(self) -> Terms {
   }
 }
 
+// It may name any part of the limit that's passed.
+fn expect_warning(world: World, warning: Warning?, is_at_stake: Bool) {
+  passed = world.passed(world.ordered().map(unit => unit.id))
+  if warning is some(given) {
+    expect is_at_stake and passed.has(given)
+  } else {
+    expect not is_at_stake or passed.is_empty()
+  }
+}
+
 fn expect_agreement(world: World) {
   delivered = world.delivered() catch expected {
     _ = quote(world.catalog(), "xxxxx", world.terms()) catch Refusal(refusal) {
-      expect refusal == expected
+      expect Refusal { ..refusal, warning: none } == expected
+      expect_warning(world, refusal.warning, is_at_stake: expected.reason is :no_rack(_))
       return
     }
 
@@ -311,6 +327,8 @@ fn expect_agreement(world: World) {
   }
 
   priced = quote(world.catalog(), "xxxxx", world.terms())
+  has_additions = delivered.any(unit => unit.source == :added)
+  expect_warning(world, priced.configuration.warning, is_at_stake: has_additions)
 
   options = world
     .positions(choice => choice.cents > 0)

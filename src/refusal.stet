@@ -1,5 +1,6 @@
 // Positions in an order code, and the reasons why one gets no price.
 import ./amounts { Watts }
+import ./warning { Warning }
 
 // The characters `code[start..end]`. It's shown as people count them, from 1.
 pub data Span { start: Size, end: Size } where start < end
@@ -20,8 +21,9 @@ pub fn in_order(spans: [Span]) -> List<Span> {
   sorted
 }
 
-// If the code ends too soon, `at` is the position just after it.
-pub data Refusal { at: Span, reason: Reason }
+// If the code ends too soon, `at` is the position just after it. There's a `warning` if it's
+// refused for lack of room, and a way to fit may have been missed.
+pub data Refusal { at: Span, reason: Reason, warning: Warning? = none }
 
 pub type Reason =
   | unknown_option(group: Text, found: Text)

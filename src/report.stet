@@ -4,12 +4,14 @@ import printf
 import unicode
 import ./amounts { Fine, Money }
 import ./configuration { Configuration, power_of }
+import ./entries { LineNumber }
 import ./layout { Bay }
 import ./lines { Basis, Line }
 import ./ordering { Fault, OrderQuote, Row }
 import ./parts_list { PartTotal }
 import ./quoting { Quote }
 import ./refusal { Refusal }
+import ./warning { Warning }
 
 pub const quote_too_large = "the quote's numbers are too large"
 
@@ -59,6 +61,12 @@ pub fn fault_text(fault: Fault) -> Text {
   }
 
   "line {fault.line}: {why}"
+}
+
+// It's always one line, whatever a part's name holds.
+pub fn warning_text(warning: Warning, line: LineNumber?) -> Text {
+  place = if line is some(number) { "line {number}: " } else { "" }
+  "warning: {place}{printf.replace_control_chars(warning.message())}"
 }
 
 fn entries_table(rows: [Row]) -> Text {

@@ -7,7 +7,8 @@ import ./amounts { Count }
 import ./items { Item }
 import ./layout { Batch }
 
-// These limits keep the search well under a second. Load has a field for each width.
+// These limits keep the search well under a second. Load has a field for each width, and
+// Warning.message spells each of them out.
 pub const most_modules = 32
 pub const most_supplies = 8
 pub const most_slots = 4

@@ -13,6 +13,7 @@ import ./refusal { Reason, Refusal, Span, in_order }
 import ./search {
   Plan, best_plan, most_modules, most_rack_models, most_slots, most_supplies, most_supply_models,
 }
+import ./warning { Warning }
 
 // Returns the cheapest racks and supplies with which the items work. The two are chosen together,
 // since a cheap supply may take so many slots that it costs a rack.
@@ -34,7 +35,8 @@ pub fn additions_for(catalog: Catalog, picks: [Pick], items: [Item]) -> Addition
   proof someone_draws_power(items, catalog, picks)
   choices = supply_choices(catalog, picks, items)
   quick = quick_additions(catalog, picks, items, choices)
-  is_exact = is_ordinary(items, offers_for(catalog, picks), choices)
+  warning = limit_passed(items, offers_for(catalog, picks), choices)
+  is_exact = warning is none
   if is_exact
       and best_additions(catalog, picks, items, supply_mixes(catalog, picks, items, choices))
         is some(best) {
@@ -44,21 +46,24 @@ pub fn additions_for(catalog: Catalog, picks: [Pick], items: [Item]) -> Addition
     return best
   }
 
-  quick else {
+  added = quick else {
     // A supply is only to blame if there's room for everything that was ordered.
     supply = choices.last()?.first()
     if not (is_exact and supply is not none and can_be_housed(catalog, picks, items)) {
       without_supplies = cheapest_racks(catalog, picks, items) catch NoRoom(no_room) {
         at = rightmost(picks, option => option.brings(no_room.item.id))
-        fail Refusal { at, reason: :no_rack(no_room.item.part.name) }
+        fail Refusal { at, reason: :no_rack(no_room.item.part.name), warning }
       }
 
       proof housed_items_have_racks(without_supplies, items, catalog, picks)
     }
 
     name = supply?.part.name else panic("power is lacking, or that would have done")
-    fail Refusal { at: last_to_draw_power(catalog, picks), reason: :no_rack(name) }
+    fail Refusal { at: last_to_draw_power(catalog, picks), reason: :no_rack(name), warning }
   }
+
+  // No way is cheaper than adding nothing.
+  if added.items.is_empty() { added } else { Additions { ..added, warning } }
 }
 
 // The rule for an order of any size: the cheapest supplies of one model and racks of one model,

@@ -11,16 +11,22 @@ fn offers_for(catalog: Catalog, picks: [Pick]) -> List<Item> {
   })
 }
 
-// The order is small enough for the search. Each choice is enough supplies of one model.
-fn is_ordinary(items: [Item], offers: [Item], choices: [List<Item>]) -> Bool {
+// Returns none for an ordinary order, which is small enough for the search. Each choice is enough
+// supplies of one model.
+fn limit_passed(items: [Item], offers: [Item], choices: [List<Item>]) -> Warning? {
   modules = items.filter(item => item.part.slots_taken() > 0)
-  modules.sum(item => i128(item.quantity)) <= most_modules
-    and modules.all(item => item.part.slots <= most_slots)
-    and offers.count(offer => offer.part.kind == :rack) <= most_rack_models
-    and choices.size <= most_supply_models
-    and choices.all(supplies => supplies.all(item => {
-      item.quantity <= most_supplies and item.part.slots <= most_slots
-    }))
+  if modules.sum(item => i128(item.quantity)) > most_modules { return :many_modules }
+  if offers.count(offer => offer.part.kind == :rack) > most_rack_models { return :many_rack_models }
+  if choices.size > most_supply_models { return :many_supply_models }
+
+  supplies = choices.flat_map(choice => choice)
+  if (modules + supplies).first_where(item => item.part.slots > most_slots) is some(wide) {
+    name = wide.part.name
+    return if wide.part.kind == :supply { :wide_supply(name) } else { :wide_module(name) }
+  }
+
+  weak = try supplies.first_where(item => item.quantity > most_supplies)
+  :weak_supply(weak.part.name)
 }
 
 // Some supplies, and what's still lacking with them, in the smallest unit of Watts.
