@@ -112,6 +112,53 @@ test "in an order, the warning has its line's number" with scenarios {
   })
 }
 
+test "each line of an order gets its own warning, even if its code is repeated" with scenarios {
+  order = "1 RC5-C2A-MMMM-00\n\n1 RC5-C2A-MMRR-00\n3 RC5-C2A-MMMM-1B\n1 RC5-C2A-MMMM-00"
+  with_tool(() => {
+    ran = run_order(order, each("weak", "weak --csv"))
+    expect ran.exit_code == 0
+    expect ran.stderr == [1, 4, 5].map(line => warning(too_weak("7.5 W supply"), line)).join("")
+  })
+}
+
+// No rack holds a motion module here, and every controller lacks more than eight weak supplies.
+test "in a faulty order, only the lines that lack room get a warning" with scenarios {
+  catalog = sample_json_with_weak_supply()
+    .replace(`"watts": 7.5`, `"watts": 0.5`)
+    .replace(`2, "watts": 12`, `10, "watts": 12`)
+  order = "1 RC5-C2A-MXXX-00\n1 RC5-C1A-XXXX-00\n1 RC5-C2A-MXXX-00\n1 RC5-C1A-XXXX-0Z\nx"
+  with_tool(() => {
+    write_file("cramped", catalog)
+    expect run_order("1 RC5-C1A-XXXX-00", "cramped").stderr.starts_with("ordercode: warning:")
+
+    ran = run_order(order, each("cramped", "cramped --csv"))
+    expect ran.exit_code == 1 and ran.stdout == "" and ran.stderr.count("warning:") == 2
+    expect ran.stderr.ends_with(
+      "and a code\n"
+        + [1, 3].map(line => { warning(wide_module("Two-axis motion"), line) }).join("")
+    )
+  })
+}
+
+test "a lack of power or a quote that's too large gets no warning" with scenarios {
+  parts = [rack(5, 100), module_of(5, 1)]
+  dearest = supply(1, 0, Money.units(Int.max_value()))
+  with_tool(() => {
+    unpowered = run_code(parts, [requiring([("M5", 1)])])
+    expect unpowered.exit_code == 1 and unpowered.stderr.ends_with("may be added\n  A\n  ^\n")
+    expect run_code(parts[..] + [dearest], [requiring([("M5", 1)])])
+      == CommandResult { exit_code: 1, stderr: "ordercode: the quote's numbers are too large\n" }
+  })
+}
+
+test "a warning is one line, whatever a part is called" with scenarios {
+  parts = [rack(5, 100), Part { ..module_of(5), name: "Two\nlines" }]
+  with_tool(() => {
+    expect run_code(parts, [requiring([("Two\nlines", 1)])]).stderr
+      == warning(wide_module("Two\u{fffd}lines"))
+  })
+}
+
 // The parts are in the catalog's order. `ordered` has a part for each unit.
 data Controller { parts: List<Part>, ordered: List<Part> }
 

@@ -21,6 +21,7 @@ awk 'BEGIN {
 code=$(awk 'BEGIN { for (n = 0; n < 10000; n += 10) printf "%04d", n }')
 
 # The modules cost 10,000, their 10 supplies 500, the 101 racks 10,100, and 10 kg of copper 80.
-"$PROGRAM" catalog.json "$code" --copper 9.5 > out
+"$PROGRAM" catalog.json "$code" --copper 9.5 > out 2> err
 grep -q '^Net price  *20680\.00$' out
 grep -q '^Power  *1000 of 1000 W$' out
+grep -q '^ordercode: warning: .* more than 32 modules' err

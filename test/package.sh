@@ -11,7 +11,7 @@ cp "$library/examples/catalog.json" src/catalog.json
 cat > src/pricing.tests <<'END'
 import sales/ordercode {
   Catalog, Discount, EmptyOrder, Entry, Fault, FaultyOrder, InvalidCatalog, Line, Refusal, Terms,
-  TooLarge, configure, quote, quote_order, quote_order_text,
+  TooLarge, Warning, configure, quote, quote_order, quote_order_text,
 }
 
 const source: Str = embed "catalog.json"
@@ -53,6 +53,27 @@ test "a caller can tell the failures apart" {
   expect Catalog.read("") fails InvalidCatalog { .. }
   expect quote(dear, "RC5-C1A-XXXX-000", terms) fails Refusal { reason: :left_over, .. }
   expect quote(dear, "RC5-C1A-DDXX-00", terms) fails TooLarge {}
+}
+
+test "a price with a third decimal place makes the catalog invalid" {
+  expect Catalog.read(source.replace("850.00", each(`1.250`, `"1.250"`, `850.000`)))
+    fails InvalidCatalog { .. }
+}
+
+test "a quote or a refusal tells if a better way may have been missed" {
+  supply = `"PS-7": {"name": "7.5 W", "kind": "supply", "price": 60, "slots": 1, "watts": 7.5},`
+  listed = source.replace(`"parts": {`, `"parts": {` + supply)
+  terms = Terms { copper_per_kg: 9.20 }
+  weak = Catalog.read(listed)
+  warning = quote(weak, "RC5-C2A-MMMM-00", terms).configuration.warning else panic("it's due")
+  expect warning == Warning.weak_supply("7.5 W") and warning.message().contains("eight of")
+  expect quote(weak, "RC5-C2A-MMRR-00", terms).configuration.warning is none
+  expect quote(Catalog.read(source), "RC5-C2A-MMMM-00", terms).configuration.warning is none
+
+  no_racks = Catalog.read(listed.replace(`"rack",`, `"rack", "added_as_needed": false,`))
+  expect quote(no_racks, "RC5-C2A-MMMM-00", terms)
+    fails Refusal { warning: some(:weak_supply("7.5 W")), .. }
+  expect quote(no_racks, "RC5-C2A-MMRR-00", terms) fails Refusal { warning: none, .. }
 }
 
 test "an order is priced, or its faults are listed" {
