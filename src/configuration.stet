@@ -9,8 +9,8 @@ import ./items {
 import ./layout { Bay, houses, wastes_no_rack }
 import ./refusal { Refusal }
 import ./sizing {
-  additions_for, can_be_completed, is_addable, is_added_for, is_powered, is_shortage,
-  wastes_no_supply,
+  additions_for, beyond_limit, can_be_completed, is_addable, is_added_for, is_powered, is_shortage,
+  warns_of_no_room, wastes_no_supply,
 }
 import ./warning { Warning }
 
@@ -50,7 +50,16 @@ pub fn configure(catalog: Catalog, code: Str) -> Configuration {
       and are_compatible(picks)
       and fails Refusal(refusal) {
     ordered = items_for(catalog, picks)
-    is_shortage(refusal, ordered, catalog, picks) and not can_be_completed(ordered, catalog, picks)
+    is_shortage(refusal, ordered, catalog, picks)
+      and not can_be_completed(ordered, catalog, picks)
+      and warns_of_no_room(refusal, ordered, catalog, picks)
+  }
+
+  // A controller has a warning just if it's beyond the search's limit, and something was added.
+  claim if succeeds and items_for(catalog, result.picks) returns ordered {
+    has_additions = any item in result.items { item.source == :added }
+    result.warning
+      == if has_additions { beyond_limit(ordered, catalog, result.picks) } else { none }
   }
 
   // This covers every id, so a required part can't be dropped for being missing from the catalog.
@@ -101,6 +110,7 @@ pub fn configure(catalog: Catalog, code: Str) -> Configuration {
   }
 
   added = additions_for(catalog, picks, ordered)
+  prove added.items.is_empty() == every item in ordered + added.items { item.source != :added }
   Configuration {
     code,
     picks,

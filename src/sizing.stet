@@ -32,6 +32,14 @@ pub fn additions_for(catalog: Catalog, picks: [Pick], items: [Item]) -> Addition
     succeeds and is_no_worse(result, by_rule)
   }
 
+  // Beyond the search's limit, nothing is added and no room is refused without a warning.
+  claim if succeeds {
+    result.warning
+      == if result.items.is_empty() { none } else { beyond_limit(items, catalog, picks) }
+  }
+
+  claim if fails Refusal(refusal) { warns_of_no_room(refusal, items, catalog, picks) }
+
   proof someone_draws_power(items, catalog, picks)
   choices = supply_choices(catalog, picks, items)
   quick = quick_additions(catalog, picks, items, choices)
@@ -78,6 +86,7 @@ fn quick_additions(
   proved require every choice in choices { is_fair_choice(choice, items, catalog, picks) }
   proved require not is_powered(items) or every choice in choices { choice.is_empty() }
   claim if succeeds and result is some(best) { completes(best, items, catalog, picks) }
+  claim if succeeds { result?.warning is none }
   claim if succeeds and result is none {
     every choice in choices { not has_wide_rack(items + choice, catalog, picks) }
   }

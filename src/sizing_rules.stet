@@ -221,3 +221,24 @@ spec fn is_no_worse(added: Additions, other: Additions) -> Bool {
   (list_cents(added.items) <= list_cents(other.items) or list_cents(other.items) > Int.max_value())
     and (added.items != other.items or added.layout == other.layout)
 }
+
+// The part of the limit that keeps these items from being searched, if any does.
+pub spec fn beyond_limit(items: [Item], catalog: Catalog, picks: [Pick]) -> Warning? {
+  if are_ordered(items, catalog, picks)
+      and have_causes(items)
+      and supply_choices(catalog, picks, items) returns choices {
+    limit_passed(items, offers_for(catalog, picks), choices)
+  } else {
+    none
+  }
+}
+
+pub spec fn warns_of_no_room(
+  refusal: Refusal,
+  items: [Item],
+  catalog: Catalog,
+  picks: [Pick],
+) -> Bool {
+  refusal.warning
+    == if refusal.reason is :no_rack(_) { beyond_limit(items, catalog, picks) } else { none }
+}
