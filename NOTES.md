@@ -3,6 +3,7 @@
 ## Open questions
 1. **May a trade-in reduce the copper surcharge?** Its ticket lets the net price fall to 0.00, but SPEC.md and rule 4 say that the surcharge is never discounted, and the ticket doesn't mention them. So the rule is kept, and a trade-in stops at the surcharge. For acme, with copper at 9.20 and `--trade-in 700`, RC5-K1D-XXXX-00 gets 605.62 off and costs 3.85, not 0.00. The two only differ where there's a surcharge, and the offer is more than the other discounts left.
 2. **Does any program of yours `match` on every case of a line's `Basis`?** The ticket wants the amount offered as a basis, and also no change to programs that give no trade-in. The basis is a new case, `offered`, so such a `match` needs one more arm, and the compiler points to it.
+3. **Should a controller beyond the limit get a warning if it's too large for 64 bits?** It gets none, and nor do the lines of an order whose totals are too large, since there's no quote to check and no lack of room. With prices that large, though, the best racks and supplies might give a quote where the quick rule's don't.
 
 ## Rules that must always hold
 1. Every module that I'm quoted has a place in a rack that I'm quoted, no rack is overfull, and the supplies cover all the power that's drawn.
@@ -34,6 +35,8 @@
 - If the ordered parts can't be housed, the code is refused at the rightmost option that brings the first of them to find no room in the options' own racks, widest first. If no supply may be added, or only the supplies leave no room, it's refused at the rightmost option that draws power. In the second case it names the last supply in the catalog that may be added. An option counts even if its part came included with another.
 - Each charge, each discount and the surcharge is rounded once, to the cent, with halves going up.
 - A quote whose numbers don't fit in 64 bits is refused. A rack or supply whose price wouldn't fit just loses to one whose price does.
+- A code that's refused because no supply may be added gets no warning, since more room wouldn't help it.
+- A warning is printed even if the quote can't be written.
 - A malformed line is a fault even if the order has no entries besides, so that exits with 1 and not 2.
 - A quantity may have leading zeros. If nothing follows its space or tab, the code is empty, and is refused like any other.
 - Bytes that aren't UTF-8 are a fault of their own line, and don't make the order unreadable. A carriage return only ends a line if a line feed follows it.
