@@ -1,9 +1,7 @@
 # Notes
 
 ## Open questions
-1. **May a trade-in reduce the copper surcharge?** Its ticket lets the net price fall to 0.00, but SPEC.md and rule 4 say that the surcharge is never discounted, and the ticket doesn't mention them. So the rule is kept, and a trade-in stops at the surcharge. For acme, with copper at 9.20 and `--trade-in 700`, RC5-K1D-XXXX-00 gets 605.62 off and costs 3.85, not 0.00. The two only differ where there's a surcharge, and the offer is more than the other discounts left.
-2. **Does any program of yours `match` on every case of a line's `Basis`?** The ticket wants the amount offered as a basis, and also no change to programs that give no trade-in. The basis is a new case, `offered`, so such a `match` needs one more arm, and the compiler points to it.
-3. **Should a controller beyond the limit get a warning if it's too large for 64 bits?** It gets none, and nor do the lines of an order whose totals are too large, since there's no quote to check and no lack of room. With prices that large, though, the best racks and supplies might give a quote where the quick rule's don't.
+1. **Should a controller beyond the limit get a warning if it's too large for 64 bits?** It gets none, and nor do the lines of an order whose totals are too large, since there's no quote to check and no lack of room. With prices that large, though, the best racks and supplies might give a quote where the quick rule's don't.
 
 ## Rules that must always hold
 1. Every module that I'm quoted has a place in a rack that I'm quoted, no rack is overfull, and the supplies cover all the power that's drawn.
@@ -30,7 +28,7 @@
 - There's no credit for copper below the catalog's base price. The surcharge is then zero.
 - Percentage charges don't compound: each is a share of the hardware total alone. Discounts do, and they cover the charges too.
 - The supplies feed one bus for the whole controller, with no reserve, so a rack may have no supply in it.
-- An option with a percentage charge above 0% can be chosen only once in a code.
+- An option with a percentage charge above 0% can be chosen only once within its group.
 - If the added parts are those that the quick rule finds, so is the layout. Beyond the limit, a tie in price goes to the models that the catalog lists first.
 - If the ordered parts can't be housed, the code is refused at the rightmost option that brings the first of them to find no room in the options' own racks, widest first. If no supply may be added, or only the supplies leave no room, it's refused at the rightmost option that draws power. In the second case it names the last supply in the catalog that may be added. An option counts even if its part came included with another.
 - Each charge, each discount and the surcharge is rounded once, to the cent, with halves going up.

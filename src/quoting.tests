@@ -1,5 +1,6 @@
 import ./amounts { PercentOff, TooLarge }
-import ./sample { sample, sample_json, sample_with }
+import ./catalog { Option }
+import ./sample { catalog_of, sample, sample_json, sample_with }
 
 const list_terms = Terms { copper_per_kg: 9.20 }
 
@@ -77,6 +78,18 @@ test "copper is surcharged above its base price" {
 
 test "the copper in an included part counts once" {
   expect quote(sample(), "RC5-K1D-DXXX-00", list_terms).surcharges[0].basis == :metal(0.53, 7.70)
+}
+
+test "a test that two groups offer is charged twice, unless not_with prevents it" {
+  burn_in = Option { name: "Burn-in", price: 50, charge_percent: 4 }
+  expect shown(quote(catalog_of([], [burn_in, burn_in]), "AB", list_terms).charges)
+    == ["Burn-in 4.00 by [1]", "Burn-in 4.00 by [2]"]
+
+  once = Option { ..burn_in, not_with: Map.of_pairs([("A", ["A"])]) }
+  expect quote(catalog_of([], [burn_in, once]), "AB", list_terms) fails Refusal {
+    reason: :incompatible(_, _, _),
+    ..,
+  }
 }
 
 test "cheap copper earns no credit" {
