@@ -113,7 +113,7 @@ test "two different supplies are added if only they would fit" {
   expect quote_text(priced).ends_with(" 100 of 105 W\n")
 }
 
-test "the largest ordinary order gets the cheapest racks and supplies" {
+test "the largest ordinary controller gets the cheapest racks and supplies" {
   racks = [rack(4, 160), rack(7, 240), rack(10, 320), rack(13, 400), rack(17, 500)]
   supplies = [supply(30, 1, 130), supply(75, 2, 235), supply(120, 3, 340)]
   modules = [1, 2, 3, 4].map(slots => module_of(slots, 6))
@@ -135,9 +135,9 @@ test "the search takes up to 32 modules, of up to four slots" {
 test "the search takes up to six rack models, not counting those that can't be added" {
   dear = [6, 7, 8, 9, 10].map(slots => rack(slots, 900))
   parts = dear[..] + [rack(30, 100), rack(5, 30), module_of(1)]
-  order = requiring([("M1", 32)])
-  expect quoted(parts, [order]).added() == ["2 R30"]
-  expect quoted(parts, [Option { ..order, rules_out: ["R6"] }]).added() == ["1 R30", "1 R5"]
+  modules = requiring([("M1", 32)])
+  expect quoted(parts, [modules]).added() == ["2 R30"]
+  expect quoted(parts, [Option { ..modules, rules_out: ["R6"] }]).added() == ["1 R30", "1 R5"]
 }
 
 fn supplies_for_100_watts(others: [Part]) -> List<Text> {
@@ -166,7 +166,7 @@ test "huge racks, and huge numbers of them, are searched like any others" {
   expect quoted(parts, [including([("R1", most)]), modules]).added() == ["1 R4", "1 R3"]
 }
 
-test "an order whose only way is too dear for 64 bits isn't told that there's no room" {
+test "a controller whose only way is too dear for 64 bits isn't told that there's no room" {
   dearest = Money.units(Int.max_value())
   parts = [
     never_added(rack(4, 0)),
@@ -185,10 +185,10 @@ test "the cheapest way wins, even if its quote is then too large" {
 }
 
 // The parts are in the catalog's order. `ordered` has a part for each unit.
-data Order { parts: List<Part>, ordered: List<Part> }
+data Controller { parts: List<Part>, ordered: List<Part> }
 
-// Prices are few and small, so that many ways tie. Eight of any supply would power any order.
-fn drawn_order(seed: u64) -> Order {
+// Prices are few and small, so that many ways tie. Eight of any supply would be enough.
+fn drawn_controller(seed: u64) -> Controller {
   var rng = random.new(seed), parts = List<Part>(), ordered = List<Part>()
   for slots in rng.sample([1, 2, 3, 4, 5, 6, 7, 9, 10], 1 + rng.below(4)) {
     part = Part {
@@ -210,26 +210,29 @@ fn drawn_order(seed: u64) -> Order {
   for _ in 0..=rng.below(8) { ordered.push(modules[rng.below(4)]) }
   parts += modules
   rng.shuffle(edit parts)
-  Order { parts, ordered }
+  Controller { parts, ordered }
 }
 
 fn counted(units: [Part]) -> List<(Text, Quantity)> {
   units.map(unit => (unit.name, Quantity(units.count(other => other == unit))))
 }
 
-fn Order.offered(self) -> List<Part> {
+fn Controller.offered(self) -> List<Part> {
   @parts.filter(part => part.kind != :module and part.added_as_needed)
 }
 
-fn expect_best_way(order: Order) {
-  options = [requiring(counted(order.ordered))]
-  way = best_way(order.ordered, order.offered())
-  priced = quoted(order.parts, options) catch Refusal { reason: :no_rack(name), .. } {
+fn expect_best_way(controller: Controller) {
+  options = [requiring(counted(controller.ordered))]
+  way = best_way(controller.ordered, controller.offered())
+  priced = quoted(controller.parts, options) catch Refusal { reason: :no_rack(name), .. } {
     expect way is none
-    if can_house_by_adding(order.ordered, order.offered().filter(part => part.kind == :rack)) {
-      expect order.offered().last_where(part => part.kind == :supply)?.name == name
+    if can_house_by_adding(
+      controller.ordered,
+      controller.offered().filter(part => part.kind == :rack),
+    ) {
+      expect controller.offered().last_where(part => part.kind == :supply)?.name == name
     } else {
-      expect order.ordered.any(part => part.name == name)
+      expect controller.ordered.any(part => part.name == name)
     }
 
     return
@@ -242,5 +245,5 @@ fn expect_best_way(order: Order) {
 test "no other racks and supplies would be better, and a refusal means that none would do" (
   seed: u64,
 ) {
-  expect_best_way(drawn_order(seed))
+  expect_best_way(drawn_controller(seed))
 }

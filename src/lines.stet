@@ -179,7 +179,7 @@ spec fn names_whole_code(line: Line, code_size: Int) -> Bool {
   line.causes is [span] and span.start == 0 and span.end == code_size
 }
 
-// A discount is on the whole order, so its cause is the whole code.
+// A discount is on the whole controller, so its cause is the whole code.
 pub fn discount_lines(discounts: [Discount], list_price: Price, whole_code: Span) -> List<Line> {
   proved require whole_code.start == 0
   claim if succeeds {

@@ -164,8 +164,8 @@ fn World.housings(self, ids: [Id]) -> List<List<Id>> {
   ways
 }
 
-// The parts of README.md's limit that the order passes. A world's parts are always few and narrow
-// enough.
+// The parts of README.md's limit that the controller passes. A world's parts are always few and
+// narrow enough.
 fn World.passed(self, ids: [Id]) -> List<Warning> {
   var passed = @addable(:supply)
     .filter(supply => 8 * @watts(supply) < @lacking(ids))

@@ -1,5 +1,5 @@
-// Searches for the best way to house an ordinary order. It only proposes a plan, which sizing and
-// layout then carry out, so that no slip here could overfill a rack.
+// Searches for the best way to house an ordinary controller. It only proposes a plan, which sizing
+// and layout then carry out, so that no slip here could overfill a rack.
 //
 // Racks are filled one at a time. All that matters to the later ones is how many modules of each
 // width are still waiting, so of the ways that leave the same load, only the best is kept.

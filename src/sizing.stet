@@ -26,7 +26,7 @@ pub fn additions_for(catalog: Catalog, picks: [Pick], items: [Item]) -> Addition
   // Nobody pays for a supply when those that the options bring are enough.
   claim if succeeds and is_powered(items) { are_racks(result.items) }
 
-  // The search never loses an order that the quick rule completes, or makes it dearer.
+  // The search never loses a controller that the quick rule completes, or makes it dearer.
   claim if supply_choices(catalog, picks, items) returns models
       and quick_additions(catalog, picks, items, models) returns some(by_rule) {
     succeeds and is_no_worse(result, by_rule)
@@ -74,7 +74,7 @@ pub fn additions_for(catalog: Catalog, picks: [Pick], items: [Item]) -> Addition
   if added.items.is_empty() { added } else { Additions { ..added, warning } }
 }
 
-// The rule for an order of any size: the cheapest supplies of one model and racks of one model,
+// The rule for a controller of any size: the cheapest supplies of one model and racks of one model,
 // when the widest modules are placed first.
 fn quick_additions(
   catalog: Catalog,

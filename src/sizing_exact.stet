@@ -1,4 +1,4 @@
-// Sets up the search for an ordinary order, and carries out its plan.
+// Sets up the search for an ordinary controller, and carries out its plan.
 part of sizing
 
 // One unit of each model that may be added, in the catalog's order, and with no causes yet.
@@ -11,8 +11,8 @@ fn offers_for(catalog: Catalog, picks: [Pick]) -> List<Item> {
   })
 }
 
-// Returns none for an ordinary order, which is small enough for the search. Each choice is enough
-// supplies of one model.
+// Returns none for an ordinary controller, which is small enough for the search. Each choice is
+// enough supplies of one model.
 fn limit_passed(items: [Item], offers: [Item], choices: [List<Item>]) -> Warning? {
   modules = items.filter(item => item.part.slots_taken() > 0)
   if modules.sum(item => i128(item.quantity)) > most_modules { return :many_modules }

@@ -1,6 +1,6 @@
 #!/bin/sh
-# Prices an order at each limit of the exact search. Its figures are among the slowest that a hunt
-# for slow ones found. It takes about 0.2 s, and the limit here leaves room for a busy machine.
+# Prices a controller at each limit of the exact search. Its figures are among the slowest that a
+# hunt for slow ones found. It takes about 0.2 s, and the limit here leaves room for a busy machine.
 set -eu
 ulimit -t 2
 
