@@ -5,13 +5,15 @@ import ./catalog { Catalog, Option, Part }
 import ./quoting { Quote, Terms, quote }
 import ./refusal { Refusal, Span }
 import ./report { quote_text }
-import ./sample { catalog_of, including, module_of, never_added, rack, requiring, sample, supply }
+import ./sample {
+  catalog_of, code_of, including, module_of, never_added, rack, requiring, sample, supply,
+}
 import ./ways { best_way, can_house_by_adding }
 
 const terms = Terms { copper_per_kg: 9.20 }
 
 fn quoted(parts: [Part], options: [Option]) -> Quote {
-  quote(catalog_of(parts, options), "ABC"[..options.size], terms)
+  quote(catalog_of(parts, options), code_of(options), terms)
 }
 
 fn Quote.added(self) -> List<Text> {

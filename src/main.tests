@@ -1,21 +1,12 @@
 // These tests run the real main on a simulated machine.
 import random
 import server/scenarios { CommandResult, run_command, write_file }
+import ./command { failure, rows_of, run_order, shows, with_tool }
 import ./sample { sample_json, sample_json_with_steps }
 
 const sample_quote: Str = embed "../examples/quote.txt"
 const sample_order: Str = embed "../examples/order.txt"
 const sample_order_quote: Str = embed "../examples/order_quote.txt"
-
-fn with_tool(scene: fn()) {
-  huge = sample_json.replace("145.00", "90000000000000000.00")
-  files: List<(Str, Str)> = [("catalog", sample_json), ("huge", huge), ("empty", "\{}")]
-  scenarios.run(main, autostart: false, files: files.map(x => (x.0, x.1.bytes)), scene)
-}
-
-fn failure(exit_code: u8, message: Str) -> CommandResult {
-  CommandResult { exit_code, stderr: "ordercode: {message}\n" }
-}
 
 test "a quote ties each line to its characters" with scenarios {
   with_tool(() => {
@@ -26,9 +17,7 @@ test "a quote ties each line to its characters" with scenarios {
 
 test "without a customer there's no discount" with scenarios {
   with_tool(() => {
-    lines = run_command("catalog RC5-K1D-DRDX-1B --copper 9.20").stdout
-      .lines()
-      .map(line => line.words().list().join(" "))
+    lines = rows_of(run_command("catalog RC5-K1D-DRDX-1B --copper 9.20"))
     expect lines.has("List price 1658.69") and lines.has("Net price 1665.66")
     expect not lines.any(line => line.contains("discount"))
   })
@@ -49,6 +38,7 @@ test "a code that gets no price exits with 1" with scenarios {
 test "a wrong catalog, customer or copper price exits with 2" with scenarios {
   with_tool(() => {
     expect run_command("x RC5 --copper 9") == failure(2, `"x": no such file or folder`)
+    write_file("empty", "\{}")
     expect run_command("empty RC5 --copper 9")
       == failure(2, `invalid catalog: "currency": is needed`)
     expect run_command("catalog RC5 --copper 9 --customer ajax")
@@ -57,11 +47,6 @@ test "a wrong catalog, customer or copper price exits with 2" with scenarios {
     expect run_command("catalog RC5 --copper -1")
       == failure(2, "--copper must be at least 0 (see --help)")
   })
-}
-
-fn run_order(order: Str, arguments: Str = "catalog") -> CommandResult {
-  write_file("order", order)
-  run_command("{arguments} --order order --copper 9.20")
 }
 
 test "an order shows its rows, totals, parts and quotes" with scenarios {
@@ -225,16 +210,6 @@ test "wrong volume steps exit with 2" with scenarios {
     ran = run_order(sample_order, "wrong")
     expect ran.exit_code == 2 and ran.stdout == "" and ran.stderr.ends_with("{message}\n")
   })
-}
-
-// The rows that a command prints, with one space between their words.
-fn rows_of(ran: CommandResult) -> List<Text> {
-  expect ran.exit_code == 0 and ran.stderr == ""
-  ran.stdout.lines().map(line => line.words().list().join(" "))
-}
-
-fn shows(ran: CommandResult, rows: Str) -> Bool {
-  "\n{rows_of(ran).join("\n")}\n".contains("\n{rows}\n")
 }
 
 test "a trade-in is a quote's last discount, with or without a customer" with scenarios {

@@ -49,11 +49,14 @@ pub fn requiring(parts: [(Text, Quantity)]) -> Option {
   Option { name: "Modules", requires: Map.of(parts, entry => entry) }
 }
 
-// Each part's id is its name. The catalog's only code has a letter for each option, as in ABC.
+// It has a letter for each option.
+pub fn code_of(options: [Option]) -> Text { "ABC"[..options.size] }
+
+// Each part's id is its name, and the catalog's only code is `code_of(options)`.
 pub fn draft_of(parts: [Part], options: [Option]) -> Draft {
   var groups = List<Group>()
   for at, option in options {
-    letter: Text = "ABC"[at..at + 1]
+    letter: Text = code_of(options)[at..at + 1]
     groups.push(Group { name: letter, options: Map.of_pairs([(letter, option)]) })
   }
 

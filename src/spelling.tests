@@ -1,7 +1,7 @@
 // Writes drawn amounts wherever the command reads money, and checks what it makes of them.
 import server/scenarios { CommandResult, run_command, write_file }
 import ./amounts { Money }
-import ./main
+import ./command { with_tool }
 import ./sample { sample_json }
 
 type Whole = Int where 1 <= it <= 999
@@ -40,7 +40,7 @@ test "each price in a catalog is refused just if it has more than two places" (
   pieces = sample_json.split_text(field).list()
   at = 1 + which % (pieces.size - 1)
   rest = pieces[at][pieces[at].skip(0, ascii_set("0123456789."))..]
-  scenarios.run(main.main, autostart: false, () => {
+  with_tool(() => {
     expect_refused_or_as_usual(amount, written => {
       price = if is_quoted { "\"{written}\"" } else { written }
       parts = [pieces[..at].join(field), "{price}{rest}"] + pieces[at + 1..].map(x => "{x}")
@@ -51,7 +51,7 @@ test "each price in a catalog is refused just if it has more than two places" (
 }
 
 test "a trade-in is refused just if it has more than two places" (amount: Amount) with scenarios {
-  scenarios.run(main.main, autostart: false, files: [("catalog", sample_json.bytes)], () => {
+  with_tool(() => {
     expect_refused_or_as_usual(amount, written => {
       run_command("catalog RC5-K1D-DRDX-1B --copper 9.20 --trade-in {written}")
     })

@@ -1,31 +1,14 @@
 // Tests the warning that a controller is beyond the limit for the cheapest racks and supplies.
-import json
 import random
 import server/scenarios { CommandResult, run_command, write_file }
 import ./amounts { Fine, Money, Quantity }
 import ./catalog { Option, Part }
-import ./main
+import ./command { failure, run_code, run_order, with_tool }
 import ./sample {
   draft_of, including, module_of, never_added, rack, requiring, sample_json,
   sample_json_with_weak_supply, supply,
 }
 import ./ways { best_way }
-
-fn with_tool(scene: fn()) {
-  weak = sample_json_with_weak_supply()
-  files = [("catalog", sample_json.bytes), ("weak", weak.bytes)]
-  scenarios.run(main.main, autostart: false, files: files, scene)
-}
-
-fn run_code(parts: [Part], options: [Option]) -> CommandResult {
-  write_file("drawn", json.encode(draft_of(parts, options)))
-  run_command("drawn {"ABC"[..options.size]} --copper 9.20")
-}
-
-fn run_order(order: Str, arguments: Str) -> CommandResult {
-  write_file("order", order)
-  run_command("{arguments} --order order --copper 9.20")
-}
 
 // What follows the label in the first row that begins with it.
 fn figure(ran: CommandResult, label: Str) -> Text {
@@ -147,7 +130,7 @@ test "a lack of power or a quote that's too large gets no warning" with scenario
     unpowered = run_code(parts, [requiring([("M5", 1)])])
     expect unpowered.exit_code == 1 and unpowered.stderr.ends_with("may be added\n  A\n  ^\n")
     expect run_code(parts[..] + [dearest], [requiring([("M5", 1)])])
-      == CommandResult { exit_code: 1, stderr: "ordercode: the quote's numbers are too large\n" }
+      == failure(1, "the quote's numbers are too large")
   })
 }
 
