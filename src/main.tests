@@ -1,11 +1,10 @@
-// These tests run the real main on a simulated machine.
+// Tests the command. Its warnings are in warning.tests, and how it reads money in spelling.tests.
 import random
 import server/scenarios { CommandResult, run_command, write_file }
 import ./command { failure, rows_of, run_order, shows, with_tool }
-import ./sample { sample_json, sample_json_with_steps }
+import ./sample { sample_json, sample_json_with_steps, sample_order }
 
 const sample_quote: Str = embed "../examples/quote.txt"
-const sample_order: Str = embed "../examples/order.txt"
 const sample_order_quote: Str = embed "../examples/order_quote.txt"
 
 test "a quote ties each line to its characters" with scenarios {
@@ -241,61 +240,6 @@ test "a trade-in of 0 is the same as none" with scenarios {
     expect run_command("{arguments} RC5-K1D-DRDX-1B --copper 9.20")
       == CommandResult { stdout: sample_quote }
     expect run_order(sample_order, arguments) == CommandResult { stdout: sample_order_quote }
-  })
-}
-
-test "a wrong trade-in exits with 2" with scenarios {
-  not_an_amount = "has to be a number with at most 2 decimal places"
-  (amount, message) = each(
-    ("-1", "must be at least 0"),
-    ("10.005", not_an_amount),
-    ("1.000", not_an_amount),
-    ("1.250", not_an_amount),
-    ("10.500", not_an_amount),
-    ("ten", not_an_amount),
-    ("92233720368547758.08", not_an_amount),
-  )
-  with_tool(() => {
-    refused = failure(2, "--trade-in {message} (see --help)")
-    expect run_command("catalog RC5-K1D-DRDX-1B --copper 9.20 --trade-in {amount}") == refused
-    expect run_order(sample_order, "catalog --trade-in {amount}") == refused
-  })
-}
-
-test "a trade-in with up to two decimal places is read by its value" with scenarios {
-  (amount, shown, net) = each(
-    ("1000", "1000.00", "188.79"),
-    ("1000.00", "1000.00", "188.79"),
-    ("10.5", "10.50", "1178.29"),
-    ("1e2", "100.00", "1088.79"),
-  )
-  with_tool(() => {
-    terms = "--copper {each("9.20", "9.200")} --customer acme --trade-in {amount}"
-    ran = run_command("catalog RC5-K1D-DRDX-1B {terms}")
-    expect shows(ran, "Trade-in discount {shown} offered -{shown} RC5-K1D-DRDX-1B@1-15")
-    expect shows(ran, "Net price {net}")
-  })
-}
-
-test "a price with a third decimal place makes the catalog invalid" with scenarios {
-  (price, written, place) = each(
-    ("850.00", "1.250", "groups[0].options.*.price, line 21"),
-    ("850.00", `"1.250"`, "groups[0].options.*.price, line 21"),
-    ("850.00", "850.000", "groups[0].options.*.price, line 21"),
-    ("850.00", "1.255", "groups[0].options.*.price, line 21"),
-    ("1180.00", "1.180", "parts.*.price, line 6"),
-  )
-  with_tool(() => {
-    write_file("wrong", sample_json.replace(price, written))
-    expect run_command("wrong RC5-K1D-DRDX-1B --copper 9.20")
-      == failure(2, "invalid catalog: \"{place}\": must have at most 2 digits after the point")
-  })
-}
-
-test "the catalog's copper price may have a third decimal place" with scenarios {
-  with_tool(() => {
-    write_file("finer", sample_json.replace(`_kg": 1.50,`, `_kg": 1.500,`))
-    expect shows(run_command("finer RC5-K1D-DRDX-1B --copper 9.20"), "Net price 1665.66")
   })
 }
 

@@ -1,8 +1,9 @@
-// The example catalog, and a way to build small ones, for the other tests.
+// The example catalog and order, and a way to build small catalogs, for the other tests.
 import ./amounts { Count, Price, Quantity, Watts }
 import ./catalog { Catalog, Draft, Group, Option, Part }
 
 pub const sample_json: Str = embed "../examples/catalog.json"
+pub const sample_order: Str = embed "../examples/order.txt"
 
 pub fn sample() -> Catalog {
   Catalog.read(sample_json) catch e { panic("{e.message}") }
