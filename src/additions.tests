@@ -1,12 +1,14 @@
 // Tests which racks and supplies a quote adds, and where the modules sit.
 import random
 import ./amounts { Fine, Money, Quantity, TooLarge }
-import ./catalog { Catalog, Option, Part }
+import ./catalog { Option, Part }
+import ./controller { Controller }
 import ./quoting { Quote, Terms, quote }
 import ./refusal { Refusal, Span }
 import ./report { quote_text }
 import ./sample {
-  catalog_of, code_of, including, module_of, never_added, rack, requiring, sample, supply,
+  catalog_of, code_of, including, module_of, never_added, rack, racks_shown, requiring, sample,
+  supply,
 }
 import ./ways { best_way, can_house_by_adding }
 
@@ -22,13 +24,6 @@ fn Quote.added(self) -> List<Text> {
     .map(item => "{item.quantity} {item.id}")
 }
 
-fn Quote.racks(self) -> List<Text> {
-  @configuration.layout.map(bay => {
-    modules = bay.modules.map(fitting => "{fitting.count} {fitting.id}").join(", ")
-    "{bay.count} {bay.rack_id}: {modules}"
-  })
-}
-
 fn kit_options() -> List<Option> {
   [including([("R4", 1), ("R3", 1)]), requiring([("M3", 1)]), requiring([("M2", 2)])]
 }
@@ -39,7 +34,7 @@ test "a kit that has room gets no other rack, in whichever order its racks are l
   if each(false, true) { racks = racks.map(never_added) }
   priced = quoted(racks + [module_of(3), module_of(2)], kit_options())
   expect priced.added().is_empty() and priced.net_price == 30.00
-  expect priced.racks().sorted() == ["1 R3: 1 M3", "1 R4: 2 M2"]
+  expect racks_shown(priced.configuration.layout).sorted() == ["1 R3: [1 M3]", "1 R4: [2 M2]"]
 }
 
 test "the power is blamed if the ordered parts alone would just fit" {
@@ -100,7 +95,7 @@ test "the charges and discounts follow from the cheaper racks" {
 test "added racks are packed as tightly as they can be" {
   priced = quoted([rack(7, 100), module_of(3), module_of(2)], [requiring([("M3", 2), ("M2", 4)])])
   expect priced.added() == ["2 R7"] and priced.net_price == 260.00
-  expect priced.racks() == ["2 R7: 1 M3, 2 M2"]
+  expect racks_shown(priced.configuration.layout) == ["2 R7: [1 M3, 2 M2]"]
 }
 
 test "at the same price, the fewest racks win" {
@@ -186,9 +181,6 @@ test "the cheapest way wins, even if its quote is then too large" {
   expect quoted([heavy, rack(2, 5), module_of(1)], options) fails TooLarge {}
 }
 
-// The parts are in the catalog's order. `ordered` has a part for each unit.
-data Controller { parts: List<Part>, ordered: List<Part> }
-
 // Prices are few and small, so that many ways tie. Eight of any supply would be enough.
 fn drawn_controller(seed: u64) -> Controller {
   var rng = random.new(seed), parts = List<Part>(), ordered = List<Part>()
@@ -215,16 +207,8 @@ fn drawn_controller(seed: u64) -> Controller {
   Controller { parts, ordered }
 }
 
-fn counted(units: [Part]) -> List<(Text, Quantity)> {
-  units.map(unit => (unit.name, Quantity(units.count(other => other == unit))))
-}
-
-fn Controller.offered(self) -> List<Part> {
-  @parts.filter(part => part.kind != :module and part.added_as_needed)
-}
-
 fn expect_best_way(controller: Controller) {
-  options = [requiring(counted(controller.ordered))]
+  options = controller.options()
   way = best_way(controller.ordered, controller.offered())
   priced = quoted(controller.parts, options) catch Refusal { reason: :no_rack(name), .. } {
     expect way is none

@@ -1,4 +1,5 @@
 import ./catalog { Part, PartKind }
+import ./sample { racks_shown }
 
 fn some_of(quantity: Quantity, id: Str, kind: PartKind, slots: Count) -> Item {
   Item {
@@ -10,16 +11,9 @@ fn some_of(quantity: Quantity, id: Str, kind: PartKind, slots: Count) -> Item {
   }
 }
 
-fn shown(layout: [Bay]) -> List<Text> {
-  layout.map(bay => {
-    modules = bay.modules.map(fitting => "{fitting.count} {fitting.id}").join(", ")
-    "{bay.count} {bay.rack_id}: [{modules}]"
-  })
-}
-
 test "wide modules go first, and narrow ones fill the gaps" {
   items = [some_of(3, "io", :module, 1), some_of(2, "cpu", :module, 2), some_of(4, "r", :rack, 3)]
-  expect shown(arrange(items)) == ["2 r: [1 cpu, 1 io]", "1 r: [1 io]", "1 r: []"]
+  expect racks_shown(arrange(items)) == ["2 r: [1 cpu, 1 io]", "1 r: [1 io]", "1 r: []"]
 }
 
 test "a module doesn't straddle two racks" {
@@ -33,13 +27,14 @@ test "a supply takes slots, and an accessory needs no rack" {
 
 test "a huge quantity takes no longer" {
   items = [some_of(1_000_000_000_001, "io", :module, 1), some_of(250_000_000_001, "r", :rack, 4)]
-  expect shown(arrange(items)) == ["250000000000 r: [4 io]", "1 r: [1 io]"]
+  expect racks_shown(arrange(items)) == ["250000000000 r: [4 io]", "1 r: [1 io]"]
 }
 
 test "batches go first, and racks that they fill alike share a row" {
   items = [some_of(5, "io", :module, 2), some_of(2, "cpu", :module, 3), some_of(3, "r", :rack, 7)]
   one_rack: List<Batch> = [Batch { slots: 3, count: 1 }, Batch { slots: 2, count: 2 }]
-  expect shown(joined(arrange(items, one_rack + one_rack))) == ["2 r: [1 cpu, 2 io]", "1 r: [1 io]"]
+  expect racks_shown(joined(arrange(items, one_rack + one_rack)))
+    == ["2 r: [1 cpu, 2 io]", "1 r: [1 io]"]
 }
 
 type Few = Int where 1 <= it <= 6

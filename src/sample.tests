@@ -1,6 +1,7 @@
-// The example catalog and order, and a way to build small catalogs, for the other tests.
+// The examples, and ways to build small catalogs and to show layouts, for the other tests.
 import ./amounts { Count, Price, Quantity, Watts }
 import ./catalog { Catalog, Draft, Group, Option, Part }
+import ./layout { Bay }
 
 pub const sample_json: Str = embed "../examples/catalog.json"
 pub const sample_order: Str = embed "../examples/order.txt"
@@ -67,4 +68,12 @@ pub fn draft_of(parts: [Part], options: [Option]) -> Draft {
 
 pub fn catalog_of(parts: [Part], options: [Option]) -> Catalog {
   Catalog.new(draft_of(parts, options))
+}
+
+// One line for each bay, as in "2 R7: [1 M3, 2 M2]".
+pub fn racks_shown(layout: [Bay]) -> List<Text> {
+  layout.map(bay => {
+    modules = bay.modules.map(fitting => "{fitting.count} {fitting.id}").join(", ")
+    "{bay.count} {bay.rack_id}: [{modules}]"
+  })
 }

@@ -1,12 +1,12 @@
 // Tests the warning that a controller is beyond the limit for the cheapest racks and supplies.
 import random
 import server/scenarios { CommandResult, run_command, write_file }
-import ./amounts { Fine, Money, Quantity }
-import ./catalog { Option, Part }
+import ./amounts { Fine, Money }
+import ./catalog { Part }
 import ./command { failure, run_code, run_order, with_tool }
+import ./controller { Controller }
 import ./sample {
-  draft_of, including, module_of, never_added, rack, requiring, sample_json,
-  sample_json_with_weak_supply, supply,
+  including, module_of, never_added, rack, requiring, sample_json_with_weak_supply, supply,
 }
 import ./ways { best_way }
 
@@ -142,9 +142,6 @@ test "a warning is one line, whatever a part is called" with scenarios {
   })
 }
 
-// The parts are in the catalog's order. `ordered` has a part for each unit.
-data Controller { parts: List<Part>, ordered: List<Part> }
-
 type Edge = modules | module_width | rack_models | supply_models | supply_width | supply_watts
 
 // It's close to that edge of the limit, on either side, and otherwise small enough for the model.
@@ -182,10 +179,6 @@ fn drawn_controller(edge: Edge, seed: u64) -> Controller {
   Controller { parts, ordered }
 }
 
-fn Controller.offered(self) -> List<Part> {
-  @parts.filter(part => part.kind != :module and part.added_as_needed)
-}
-
 // Each part of the limit that it passes, by README.md's words.
 fn Controller.passed(self) -> List<Text> {
   housed = @ordered.filter(part => part.kind != :rack and part.slots > 0)
@@ -202,18 +195,13 @@ fn Controller.passed(self) -> List<Text> {
   passed + supplies.filter(part => part.watts * 8 < lacking).map(part => too_weak(part.name))
 }
 
-fn Controller.run(self) -> CommandResult {
-  counts = @ordered.map(unit => (unit.name, Quantity(@ordered.count(other => other == unit))))
-  run_code(@parts, [requiring(counts)])
-}
-
 test "with no warning, no cheaper way would do, and a refused controller wouldn't fit" (
   edge: Edge,
   seed: u64,
 ) with scenarios {
   controller = drawn_controller(edge, seed)
   with_tool(() => {
-    ran = controller.run()
+    ran = run_code(controller.parts, controller.options())
     if ran.stderr.contains("ordercode: warning:") { return }
     if best_way(controller.ordered, controller.offered()) is some(way) {
       expect figure(ran, "Net price") == (controller.ordered + way).sum(part => part.price).text()
@@ -229,7 +217,7 @@ test "a warning comes just with added parts or a lack of room, and names a limit
 ) with scenarios {
   controller = drawn_controller(edge, seed)
   with_tool(() => {
-    ran = controller.run()
+    ran = run_code(controller.parts, controller.options())
     is_at_stake = if ran.exit_code == 0 {
       figure(ran, "Net price") != controller.ordered.sum(part => part.price).text()
     } else {
