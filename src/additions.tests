@@ -3,19 +3,17 @@ import random
 import ./amounts { Fine, Money, Quantity, TooLarge }
 import ./catalog { Option, Part }
 import ./controller { Controller }
-import ./quoting { Quote, Terms, quote }
+import ./quoting { Quote, quote }
 import ./refusal { Refusal, Span }
 import ./report { quote_text }
 import ./sample {
-  catalog_of, code_of, including, module_of, never_added, rack, racks_shown, requiring, sample,
-  supply,
+  acme_terms, catalog_of, code_of, including, list_terms, module_of, never_added, rack, racks_shown,
+  requiring, sample, supply,
 }
 import ./ways { best_way, can_house_by_adding }
 
-const terms = Terms { copper_per_kg: 9.20 }
-
 fn quoted(parts: [Part], options: [Option]) -> Quote {
-  quote(catalog_of(parts, options), code_of(options), terms)
+  quote(catalog_of(parts, options), code_of(options), list_terms)
 }
 
 fn Quote.added(self) -> List<Text> {
@@ -72,7 +70,7 @@ test "modules that the options' own racks could hold are never charged a rack" (
 }
 
 test "racks of two models are added if that's cheaper" {
-  priced = quote(sample(), "RC5-C2A-MMMM-00", terms)
+  priced = quote(sample(), "RC5-C2A-MMMM-00", list_terms)
   expect priced.added() == ["1 RACK-4", "1 RACK-9", "1 PS-AC75"]
   expect priced.hardware.last_items(3).map(line => "{line.name} by {line.causes}") == [
     "4-slot rack by [5-6, 7, 9, 10, 11, 12]",
@@ -84,9 +82,7 @@ test "racks of two models are added if that's cheaper" {
 }
 
 test "the charges and discounts follow from the cheaper racks" {
-  catalog = sample()
-  acme = Terms { ..terms, discounts: catalog.customers["acme"] }
-  priced = quote(catalog, "RC5-C2A-MMRR-1B", acme)
+  priced = quote(sample(), "RC5-C2A-MMRR-1B", acme_terms())
   expect priced.added() == ["1 RACK-4", "1 RACK-9", "1 PS-AC75"]
   expect priced.hardware_price == 3794.40 and priced.list_price == 4173.84
   expect priced.surcharges[0].amount == 14.78 and priced.net_price == 2988.64

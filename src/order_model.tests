@@ -9,7 +9,7 @@ import ./ordering { EmptyOrder, Fault, FaultyOrder, OrderQuote, Row, quote_order
 import ./parts_list { PartTotal }
 import ./quoting { Quote, Terms, quote }
 import ./refusal { Refusal }
-import ./sample { sample }
+import ./sample { acme_terms, list_terms, sample }
 
 table Code | text: Str {
   kit      | "RC5-K1D-DRDX-1B"
@@ -23,11 +23,6 @@ table Code | text: Str {
 type Few = Int where 1 <= it <= 13
 type Offer = Int where 0 <= it <= 500_000  // In cents. The largest is more than any code costs.
 type Mistake = malformed | unknown | incompatible
-
-fn terms_for(catalog: Catalog, is_acme: Bool) -> Terms {
-  discounts = catalog.customers.get("acme") else panic("it's a customer")
-  Terms { discounts: if is_acme { discounts } else { [] }, copper_per_kg: 9.20 }
-}
 
 fn written(lines: [(Few, Code)?]) -> List<Text> {
   lines.map(line => if line is some((quantity, code)) { "{quantity} {code.text}" } else { "" })
@@ -77,7 +72,7 @@ test "an order agrees with its controllers, priced one at a time" (
   offer: Offer?,
 ) {
   catalog = sample()
-  terms = terms_for(catalog, is_acme)
+  terms = if is_acme { acme_terms() } else { list_terms }
   var controllers = List<Controller>()
   for at, line in lines {
     (quantity, code) = line else continue
@@ -115,7 +110,7 @@ test "just the spoiled lines are reported, in order" (
   mistakes: [Mistake?; 5],
 ) {
   catalog = sample()
-  terms = terms_for(catalog, is_acme: true)
+  terms = acme_terms()
   var texts = written(lines), faults = List<Fault>()
   for at, mistake in mistakes {
     if mistake is none { continue }
@@ -154,7 +149,7 @@ test "splitting, merging or reordering entries changes neither the total nor the
   seed: u64,
 ) {
   catalog = sample()
-  terms = terms_for(catalog, is_acme: true)
+  terms = acme_terms()
   drawn = more.filter_map(entry => entry) + [first]
   entries = drawn.map(((quantity, code)) => Entry { quantity, code: code.text })
 

@@ -1,18 +1,13 @@
 import ./catalog { Part }
 import ./refusal { Span }
 import ./sample {
-  catalog_of, module_of, rack, requiring, sample, sample_json_with_steps, sample_with, supply,
+  acme_terms, catalog_of, list_terms, module_of, rack, requiring, sample, sample_json_with_steps,
+  sample_with, supply,
 }
 
 const kit = "RC5-K1D-DRDX-1B"
 const motion = "RC5-C2A-MMRR-1B"
 const plain = "RC5-C1A-DXXX-00"
-
-const list_terms = Terms { copper_per_kg: 9.20 }
-
-fn acme() -> Terms {
-  Terms { ..list_terms, discounts: sample().customers.get("acme") else panic("it's a customer") }
-}
 
 fn order_of(entries: [(EntryQuantity, Str)]) -> List<Entry> {
   entries.map(((quantity, code)) => Entry { quantity, code })
@@ -20,13 +15,13 @@ fn order_of(entries: [(EntryQuantity, Str)]) -> List<Entry> {
 
 test "below the first step, each controller has the quote that its code gets alone" {
   (quantity, total) = each((1, "1188.79"), (9, "10699.11"))
-  order = quote_order(sample(), [Entry { quantity, code: kit }], acme())
+  order = quote_order(sample(), [Entry { quantity, code: kit }], acme_terms())
   expect order.total.text() == total
-  expect order.quotes.values() == [quote(sample(), kit, acme())]
+  expect order.quotes.values() == [quote(sample(), kit, acme_terms())]
 }
 
 test "different codes reach a step together, and it follows the customer's discounts" {
-  order = quote_order(sample(), order_of([(6, kit), (4, motion)]), acme())
+  order = quote_order(sample(), order_of([(6, kit), (4, motion)]), acme_terms())
   expect order.rows.map(row => "{row.line} {row.net_price} {row.total}")
     == ["1 1153.34 6920.04", "2 2899.42 11597.68"]
   expect order.controllers == 10 and order.currency == "EUR"
@@ -41,7 +36,7 @@ test "different codes reach a step together, and it follows the customer's disco
 }
 
 test "the parts list has each delivered part once, in the catalog's order" {
-  order = quote_order(sample(), order_of([(6, kit), (4, motion)]), acme())
+  order = quote_order(sample(), order_of([(6, kit), (4, motion)]), acme_terms())
   expect order.parts.map(part => "{part.id} {part.units} {part.included} {part.lines}") == [
     "CPU-1 6 6 [1]",
     "CPU-2 4 0 [2]",
@@ -82,13 +77,13 @@ test "controllers share no slots, power or included parts" {
 
 test "a step of 100% leaves the surcharge" {
   catalog = Catalog.read(sample_json_with_steps(`{"name": "Gift", "from": 2, "percent": 100}`))
-  order = quote_order(catalog, order_of([(2, kit)]), acme())
+  order = quote_order(catalog, order_of([(2, kit)]), acme_terms())
   expect order.total == 13.94 and order.surcharge == 13.94
 }
 
 test "a catalog needs no volume discounts" {
   catalog = Catalog.read(each(sample_json_with_steps(none), sample_json_with_steps("")))
-  expect quote_order(catalog, order_of([(6, kit), (4, motion)]), acme()).total == 19087.30
+  expect quote_order(catalog, order_of([(6, kit), (4, motion)]), acme_terms()).total == 19087.30
 }
 
 test "an order needs an entry" {
@@ -104,8 +99,8 @@ test "a malformed line is reported even if there's no entry" {
 
 test "blank lines count in line numbers, and a repeated code is quoted once" {
   source = "\u{feff}2\t{kit}\r\n\r\n4\t{motion}\r\n4\t{kit}"
-  order = quote_order_text(sample(), source, acme())
-  merged = quote_order(sample(), order_of([(6, kit), (4, motion)]), acme())
+  order = quote_order_text(sample(), source, acme_terms())
+  merged = quote_order(sample(), order_of([(6, kit), (4, motion)]), acme_terms())
   expect order.rows.map(row => row.line) == [1, 3, 4]
   expect order.total == 18517.72
   expect order.parts.map(part => part.units) == merged.parts.map(part => part.units)

@@ -1,8 +1,6 @@
 import ./amounts { PercentOff, TooLarge }
 import ./catalog { Option }
-import ./sample { catalog_of, sample, sample_json, sample_with }
-
-const list_terms = Terms { copper_per_kg: 9.20 }
+import ./sample { acme_terms, catalog_of, list_terms, sample, sample_json, sample_with }
 
 fn shown(lines: [Line]) -> List<Text> {
   lines.map(line => "{line.name} {line.amount} by {line.causes}")
@@ -106,12 +104,13 @@ test "a controller that's given away still costs its surcharge" {
   expect quote(sample(), "RC5-C1A-XXXX-2B", with_discounts([100, 10])).net_price == 4.24
 }
 
-fn acme_trading_in(trade_in: Price) -> Terms { Terms { ..with_discounts([25, 5]), trade_in } }
-
 test "a trade-in follows the customer's discounts" {
-  priced = quote(sample(), "RC5-K1D-DRDX-1B", acme_trading_in(100))
-  expect shown(priced.discounts)
-    == ["Off -414.67 by [1-15]", "Off -62.20 by [1-15]", "Trade-in discount -100.00 by [1-15]"]
+  priced = quote(sample(), "RC5-K1D-DRDX-1B", acme_terms(trade_in: 100))
+  expect shown(priced.discounts) == [
+    "Distributor discount -414.67 by [1-15]",
+    "Project discount -62.20 by [1-15]",
+    "Trade-in discount -100.00 by [1-15]",
+  ]
   expect priced.discounts[2].basis == :offered(100)
   expect priced.discounted_price == 1081.82 and priced.net_price == 1088.79
 }
@@ -131,7 +130,7 @@ test "a trade-in stops at the copper surcharge" {
     (92233720368547758.07, "-605.62 3.85"),
   ]
   for (offered, prices) in offers {
-    priced = quote(sample(), "RC5-K1D-XXXX-00", acme_trading_in(offered))
+    priced = quote(sample(), "RC5-K1D-XXXX-00", acme_terms(trade_in: offered))
     expect priced.discounts[2].basis == :offered(offered)
     expect "{priced.discounts[2].amount} {priced.net_price}" == prices
   }

@@ -2,12 +2,21 @@
 import ./amounts { Count, Price, Quantity, Watts }
 import ./catalog { Catalog, Draft, Group, Option, Part }
 import ./layout { Bay }
+import ./quoting { Terms }
 
 pub const sample_json: Str = embed "../examples/catalog.json"
 pub const sample_order: Str = embed "../examples/order.txt"
 
 pub fn sample() -> Catalog {
   Catalog.read(sample_json) catch e { panic("{e.message}") }
+}
+
+// The terms for no customer.
+pub const list_terms = Terms { copper_per_kg: 9.20 }
+
+// The example's customer acme gets 25% off, and then 5%.
+pub fn acme_terms(trade_in: Price = 0) -> Terms {
+  Terms { ..list_terms, discounts: sample().customers["acme"], trade_in }
 }
 
 // The example catalog after one edit to its text.
