@@ -14,9 +14,13 @@ pub fn with_tool(scene: fn()) {
   scenarios.run(main.main, autostart: false, files: files, scene)
 }
 
-// Quotes the only code of the catalog that `draft_of` builds.
+pub fn write_catalog(name: Str, parts: [Part], options: [Option]) {
+  write_file(name, json.encode(draft_of(parts, options)))
+}
+
+// Quotes the only code of a catalog with these parts and options.
 pub fn run_code(parts: [Part], options: [Option]) -> CommandResult {
-  write_file("built", json.encode(draft_of(parts, options)))
+  write_catalog("built", parts, options)
   run_command("built {code_of(options)} --copper 9.20")
 }
 

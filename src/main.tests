@@ -1,8 +1,11 @@
 // Tests the command. Its warnings are in warning.tests, and how it reads money in spelling.tests.
 import random
 import server/scenarios { CommandResult, run_command, write_file }
-import ./command { failure, rows_of, run_order, shows, with_tool }
-import ./sample { sample_json, sample_json_with_steps, sample_order }
+import ./command { failure, rows_of, run_code, run_order, shows, with_tool }
+import ./sample {
+  including, module_of, rack, requiring, sample_json, sample_json_with_steps,
+  sample_json_with_supply, sample_order, supply,
+}
 
 const sample_quote: Str = embed "../examples/quote.txt"
 const sample_order_quote: Str = embed "../examples/order_quote.txt"
@@ -22,6 +25,26 @@ test "without a customer there's no discount" with scenarios {
   })
 }
 
+test "a new supply is added for any voltage, until an option rules it out" with scenarios {
+  listed = sample_json_with_supply("20 W supply, 230 V AC", 20, 100)
+  with_tool(() => {
+    write_file("listed", listed)
+    before = run_command("listed RC5-C1D-XXXX-00 --copper 9.20")
+    expect before.stdout.contains("1 PS-NEW at 100.00") and shows(before, "Net price 901.93")
+
+    write_file("ruled_out", listed.replace(`"PS-AC75"]`, `"PS-AC75", "PS-NEW"]`))
+    after = run_command("ruled_out RC5-C1D-XXXX-00 --copper 9.20")
+    expect after.stdout.contains("1 PS-DC40 at 150.00") and shows(after, "Net price 953.47")
+  })
+}
+
+test "a rack's row lists a part's included and charged units apart" with scenarios {
+  with_tool(() => {
+    ran = run_code([rack(4, 100), module_of(1)], [including([("M1", 1)]), requiring([("M1", 3)])])
+    expect shows(ran, "Net price 120.00") and shows(ran, "1 R4 3 of 4 slots 1 M1, 2 M1")
+  })
+}
+
 test "a code that gets no price exits with 1" with scenarios {
   with_tool(() => {
     expect run_command("catalog RC5-C7A-DRDX-1B --copper 9.20") == failure(1, """
@@ -30,6 +53,14 @@ test "a code that gets no price exits with 1" with scenarios {
             ^^
       """)
     expect run_command("huge RC5-C1A-DDXX-00 --copper 9.20")
+      == failure(1, "the quote's numbers are too large")
+  })
+}
+
+test "a code whose watts don't fit exits with 1" with scenarios {
+  parts = [rack(4, 1), module_of(1, 600_000_000_000_000), supply(500_000_000_000_000, 1, 1)]
+  with_tool(() => {
+    expect run_code(parts, [requiring([("M1", 1)])])
       == failure(1, "the quote's numbers are too large")
   })
 }
@@ -189,6 +220,24 @@ test "a catalog that's named --csv is no second flag" with scenarios {
     write_file("--csv", sample_json)
     expect run_order(sample_order, "catalog --csv")
       == run_command("--order order --copper 9.20 --csv -- --csv")
+  })
+}
+
+test "a volume step of 0% still has its line" with scenarios {
+  with_tool(() => {
+    write_file("nothing_off", sample_json.replace(`"percent": 3`, `"percent": 0`))
+    ran = run_order("10 RC5-K1D-XXXX-00", "nothing_off")
+    expect shows(ran, "Order total 8538.50 EUR")
+    expect shows(ran, "Volume discount 0% of 850.00 0.00 RC5-K1D-XXXX-00@1-15")
+  })
+}
+
+test "a volume step whose start is written with a point exits with 2" with scenarios {
+  with_tool(() => {
+    write_file("wrong", sample_json.replace(`10, "percent": 3`, `10.0, "percent": 0`))
+    ran = run_order("10 RC5-K1D-XXXX-00", "wrong")
+    expect ran.exit_code == 2 and ran.stdout == ""
+    expect ran.stderr.contains("volume_discounts[0].from")
   })
 }
 

@@ -31,11 +31,15 @@ pub fn sample_json_with_steps(steps: Str?) -> Text {
   if steps is some(list) { "{before}, \"volume_discounts\": [{list}]}" } else { "{before}}" }
 }
 
-// The example catalog's text with a 7.5 W supply as its last part.
-pub fn sample_json_with_weak_supply() -> Text {
-  weak = `{"name": "7.5 W supply", "kind": "supply", "price": 60.00, "slots": 1, "watts": 7.5}`
-  sample_json.replace("\n  },\n  \"groups\"", ", \"PS-7\": {weak}}, \"groups\"")
+// The example catalog's text with a supply of one slot as its last part, PS-NEW.
+pub fn sample_json_with_supply(name: Str, watts: Watts, price: Price) -> Text {
+  part = """
+    \{"name": "{name}", "kind": "supply", "price": {price}, "slots": 1, "watts": {watts}}
+    """
+  sample_json.replace("\n  },\n  \"groups\"", ", \"PS-NEW\": {part}}, \"groups\"")
 }
+
+pub fn sample_json_with_weak_supply() -> Text { sample_json_with_supply("7.5 W supply", 7.5, 60) }
 
 // These parts are named by their sizes, as in R4, M2 and S75.
 pub fn rack(slots: Count, price: Price) -> Part {

@@ -3,7 +3,7 @@ import random
 import server/scenarios { CommandResult, run_command, write_file }
 import ./amounts { Fine, Money }
 import ./catalog { Part }
-import ./command { failure, run_code, run_order, with_tool }
+import ./command { failure, run_code, run_order, with_tool, write_catalog }
 import ./controller { Controller }
 import ./sample {
   including, module_of, never_added, rack, requiring, sample_json_with_weak_supply, supply,
@@ -80,6 +80,21 @@ test "a wide module brings a warning, unless nothing is added" with scenarios {
   })
 }
 
+test "a tie goes to the fewest racks, but beyond the limit to the first model" with scenarios {
+  (racks, first) = each(
+    ([rack(4, 150), rack(8, 300)], " 10 R4 at 150.00"),
+    ([rack(8, 300), rack(4, 150)], " 5 R8 at 300.00"),
+  )
+  parts = racks[..] + [module_of(1)]
+  with_tool(() => {
+    beyond = run_code(parts, [requiring([("M1", 40)])])
+    expect beyond.stdout.contains(first) and outcome(beyond) == ("1900.00", warning(many_modules))
+
+    within = run_code(parts, [requiring([("M1", 32)])])
+    expect within.stdout.contains(" 4 R8 at 300.00") and outcome(within) == ("1520.00", "")
+  })
+}
+
 test "in an order, the warning has its line's number" with scenarios {
   order = "1 RC5-K1D-XXXX-00\n2 RC5-C2A-MMMM-00"
   rows = """
@@ -131,6 +146,17 @@ test "a lack of power or a quote that's too large gets no warning" with scenario
     expect unpowered.exit_code == 1 and unpowered.stderr.ends_with("may be added\n  A\n  ^\n")
     expect run_code(parts[..] + [dearest], [requiring([("M5", 1)])])
       == failure(1, "the quote's numbers are too large")
+  })
+}
+
+test "an order whose totals are too large gets no warning" with scenarios {
+  parts = [rack(5, 100), Part { ..module_of(5), price: 90000000000000000.00 }]
+  with_tool(() => {
+    write_catalog("dear", parts, [requiring([("M5", 1)])])
+    one = run_order("1 A", "dear")
+    expect figure(one, "Order total") == "90000000000000100.00  EUR"
+    expect one.stderr == warning(wide_module("M5"), line: 1)
+    expect run_order("2 A", "dear") == failure(1, "the order's totals are too large")
   })
 }
 

@@ -36,6 +36,15 @@ if [ -w /dev/full ]; then
   expect_exit 3 sh -c '"$@" > /dev/full' sh "$PROGRAM" "$examples/catalog.json" RC5-K1D-DRDX-1B --copper 9
   expect_text err 'the quote is incomplete'
   expect_exit 3 sh -c '"$@" > /dev/full' sh "$PROGRAM" "$examples/catalog.json" --order "$examples/order.txt" --copper 9
+
+  # The warning still follows a quote that couldn't be written.
+  supply='"PS-7": {"name": "7.5 W supply", "kind": "supply", "price": 60.00, "slots": 1, "watts": 7.5},'
+  sed "s/\"parts\": {/& $supply/" "$examples/catalog.json" > weak.json
+  expect_exit 3 sh -c '"$@" > /dev/full' sh "$PROGRAM" weak.json RC5-C2A-MMMM-00 --copper 9.20
+  head -n 1 err > first
+  tail -n 1 err > last
+  expect_text first 'the quote is incomplete'
+  expect_text last "since eight of \"7.5 W supply\" wouldn't cover the lack of power"
 fi
 
 expect_exit 0 "$PROGRAM" --help
