@@ -21,6 +21,18 @@ pub data Part {
     kind != :supply or watts > 0, "a supply has to give some watts",
     kind != :accessory or slots == 0, "an accessory takes no slots"
 
+pub fn Part.slots_taken(self) -> Count {
+  if @kind == :rack { 0 } else { @slots }
+}
+
+pub fn Part.watts_drawn(self) -> Watts {
+  if @kind == :supply { 0 } else { @watts }
+}
+
+pub fn Part.watts_given(self) -> Watts {
+  if @kind == :supply { @watts } else { 0 }
+}
+
 // Both `only_with` and `not_with` map a group's name to codes of that group.
 pub data Option {
   name: Text,
@@ -33,8 +45,18 @@ pub data Option {
   not_with: Map<Text, List<Text>> = Map(),
 }
 
+pub fn Option.brings(self, part_id: Str) -> Bool {
+  @requires.has(part_id) or @includes.has(part_id)
+}
+
 // In a code, a group is its prefix, and then `repeat` of its options' codes.
 pub data Group { name: Text, prefix: Text = "", repeat: Quantity = 1, options: Map<Text, Option> }
+
+// How many characters each of the group's codes has.
+pub fn Group.width(self) -> Size {
+  for code, _ in @options { return code.size }
+  0
+}
 
 pub data Discount { name: Text, percent: PercentOff }
 
@@ -154,24 +176,6 @@ spec fn is_best_reached(step: VolumeStep, steps: [VolumeStep], controllers: Int)
   }
 }
 
-pub fn Part.slots_taken(self) -> Count {
-  if @kind == :rack { 0 } else { @slots }
-}
-
-pub fn Part.watts_drawn(self) -> Watts {
-  if @kind == :supply { 0 } else { @watts }
-}
-
-pub fn Part.watts_given(self) -> Watts {
-  if @kind == :supply { @watts } else { 0 }
-}
-
-// How many characters each of the group's codes has.
-pub fn Group.width(self) -> Size {
-  for code, _ in @options { return code.size }
-  0
-}
-
 fn Draft.group_fault(self, group: Group) -> Text? {
   claim if result is none { has_one_width(group) }
 
@@ -231,8 +235,4 @@ fn steps_fault(steps: [VolumeStep]) -> Text? {
   }
 
   none
-}
-
-pub fn Option.brings(self, part_id: Str) -> Bool {
-  @requires.has(part_id) or @includes.has(part_id)
 }
