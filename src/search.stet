@@ -6,14 +6,7 @@
 import ./amounts { Count }
 import ./items { Item }
 import ./layout { Batch }
-
-// These limits keep the search well under a second. Load has a field for each width, and
-// Warning.message spells each of them out.
-pub const most_modules = 32
-pub const most_supplies = 8
-pub const most_slots = 4
-pub const most_rack_models = 6
-pub const most_supply_models = 4
+import ./limit { most_modules, most_supplies }
 
 type Few = u8 where it <= most_modules + most_supplies
 

@@ -9,10 +9,9 @@ import ./layout {
   Additions, Bay, NoRoom, added_rack_has_a_user, arrange, arrange_with_spares, has_no_added_rack,
   houses, houses_either_way, housed_item_has_rack, joined, wastes_no_rack,
 }
-import ./refusal { Reason, Refusal, Span, in_order }
-import ./search {
-  Plan, best_plan, most_modules, most_rack_models, most_slots, most_supplies, most_supply_models,
-}
+import ./limit { most_modules, most_rack_models, most_slots, most_supplies, most_supply_models }
+import ./refusal { Refusal, Span, in_order }
+import ./search { Plan, best_plan }
 import ./warning { Warning }
 
 // Returns the cheapest racks and supplies with which the items work. The two are chosen together,
