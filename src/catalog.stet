@@ -64,7 +64,8 @@ pub data Discount { name: Text, percent: PercentOff }
 pub data VolumeStep { name: Text, from: Threshold, percent: PercentOff }
 pub type Threshold = Int where it >= 2
 
-// A catalog as its author wrote it, before it's checked.
+// A catalog as its author wrote it, before it's checked. Each field for money in it is listed again
+// in spelling.stet, which says why.
 pub data Draft {
   currency: Text,
   copper_base_per_kg: PricePerKg,

@@ -27,7 +27,11 @@ pub TypedAmount is FromText {
 }
 
 // Only the prices of a catalog, as they're written. A new field for money has to be listed here
-// too.
+// too, and spelling.tests checks that against a Draft's own fields.
+//
+// This repeats what Part and Option say, and costs a second reading of the JSON. But their prices
+// are public, and so can't become WrittenPrices. A single reading would also change messages, since
+// it would report an extra digit ahead of a negative price, or of a misspelled field further on.
 data Prices { parts: Map<Text, Priced>, groups: List<PricedGroup> }
 data PricedGroup { options: Map<Text, Priced> }
 data Priced { price: WrittenPrice? }

@@ -1,6 +1,8 @@
 // Writes amounts in many ways wherever the command reads money, and checks what it makes of them.
+import json
 import server/scenarios { CommandResult, run_command, write_file }
 import ./amounts { Money }
+import ./catalog { Draft }
 import ./command { failure, run_order, shows, with_tool }
 import ./sample { sample_json, sample_order }
 
@@ -57,6 +59,20 @@ test "the catalog's copper price may have a third decimal place" with scenarios 
     write_file("finer", sample_json.replace(`_kg": 1.50,`, `_kg": 1.500,`))
     expect shows(run_command("finer RC5-K1D-DRDX-1B --copper 9.20"), "Net price 1665.66")
   })
+}
+
+// When a Draft is written, each amount of money has two decimal places, and no other number does.
+test "the spelling is checked in just those fields of a Draft that are money" {
+  pieces = json.encode(json.decode<Draft>(sample_json)).split('.').list()
+  for at in 1..pieces.size {
+    is_money = pieces[at].skip(0, digits) == Money.places
+    padded = "{pieces[..at].join(".")}.0{pieces[at..].join(".")}"
+    if is_money {
+      expect check_prices(padded) fails json.Error { .. }
+    } else {
+      check_prices(padded)
+    }
+  }
 }
 
 type Whole = Int where 1 <= it <= 999
