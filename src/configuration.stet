@@ -122,11 +122,12 @@ pub fn configure(catalog: Catalog, code: Str) -> Configuration {
 
 pub data Power { drawn: Watts, given: Watts }
 
-pub fn power_of(configuration: Configuration) -> Power {
+// Returns none if either total doesn't fit in 64 bits.
+pub fn power_of(configuration: Configuration) -> Power? {
   var drawn: Watts = 0, given: Watts = 0
   for item in configuration.items {
-    drawn = add(drawn, times(item.part.watts_drawn(), item.quantity))
-    given = add(given, times(item.part.watts_given(), item.quantity))
+    drawn = add(drawn, times(item.part.watts_drawn(), item.quantity)) catch _ { return none }
+    given = add(given, times(item.part.watts_given(), item.quantity)) catch _ { return none }
   }
 
   Power { drawn, given }

@@ -5,9 +5,10 @@ import cli
 import io
 import ordercode {
   Catalog, EmptyOrder, Fault, FaultyOrder, LineNumber, PricePerKg, Refusal, Terms, TooLarge,
-  Warning, quote, quote_order_text,
+  Warning, quote_order_text,
 }
 import system
+import ./quoting { printable_quote }
 import ./report {
   fault_text, order_csv, order_text, quote_text, quote_too_large, refusal_text, warning_text,
 }
@@ -50,7 +51,7 @@ fn print_warning(warning: Warning?, line: LineNumber? = none) {
 
 fn print_quote(catalog: Catalog, code: Str, terms: Terms) -> u8 {
   {
-    priced = quote(catalog, code, terms)
+    priced = printable_quote(catalog, code, terms)
     exit_code = print_text(quote_text(priced))
     print_warning(priced.configuration.warning)
     exit_code

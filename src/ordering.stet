@@ -3,7 +3,7 @@ part ordering_rules, proofs/ordering
 
 import ./amounts { Count, Price, Quantity, TooLarge, add, add_counts, times }
 import ./catalog { Catalog }
-import ./configuration { configure, power_of }
+import ./configuration { configure }
 import ./entries {
   Entry, EntryQuantity, LineNumber, OrderLine, controllers_in, read_lines, sum_over,
 }
@@ -11,7 +11,10 @@ import ./lines { copper_cents }
 import ./parts_list {
   PartTotal, has_each_code, items_of, list_parts, lists_parts, units_delivered, units_in,
 }
-import ./quoting { Quote, Terms, has_right_discounted_price, has_right_list_price, quote }
+import ./quoting {
+  Quote, Terms, has_right_discounted_price, has_right_list_price, is_printable, printable_quote,
+  quote,
+}
 import ./refusal { Refusal }
 
 // An entry's prices. All but `total` are for one controller.
@@ -163,7 +166,7 @@ fn quote_each_code(catalog: Catalog, lines: [OrderLine], terms: Terms) -> Map<Te
     :entry(entry) = line else continue
     if quotes.has(entry.code) { continue }
 
-    quotes[entry.code] = full_quote(catalog, entry.code, terms) catch e {
+    quotes[entry.code] = printable_quote(catalog, entry.code, terms) catch e {
       problem: Problem = match e {
         Refusal(refusal) => :refused(entry.code, refusal)
         TooLarge(_) => :too_large
@@ -176,13 +179,6 @@ fn quote_each_code(catalog: Catalog, lines: [OrderLine], terms: Terms) -> Map<Te
 
   if not faults.is_empty() { fail FaultyOrder { faults } }
   quotes
-}
-
-// A full quote shows the controller's watts, so a code gets no price unless those fit too.
-fn full_quote(catalog: Catalog, code: Str, terms: Terms) -> Quote {
-  priced = quote(catalog, code, terms)
-  _ = power_of(priced.configuration)
-  priced
 }
 
 fn rows_for(lines: [OrderLine], quotes: Map<Text, Quote>) -> List<Row> {

@@ -4,9 +4,7 @@ part of ordering
 // Each is the quote that its code gets on these terms, and can be printed.
 spec fn are_quotes_on(quotes: Map<Text, Quote>, catalog: Catalog, terms: Terms) -> Bool {
   every code, priced in quotes {
-    quote(catalog, code, terms) returns same
-      and identical(priced, same)
-      and power_of(priced.configuration) succeeds
+    quote(catalog, code, terms) returns same and identical(priced, same) and is_printable(priced)
   }
 }
 
@@ -23,8 +21,7 @@ spec fn surcharge_in(priced: Quote) -> Int {
 
 spec fn is_good(line: OrderLine, catalog: Catalog, terms: Terms) -> Bool {
   match line {
-    :entry(entry) =>
-      quote(catalog, entry.code, terms) returns priced and power_of(priced.configuration) succeeds
+    :entry(entry) => quote(catalog, entry.code, terms) returns priced and is_printable(priced)
     :blank => true
     :malformed => false
   }

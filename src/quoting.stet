@@ -3,7 +3,7 @@ part proofs/quoting
 
 import ./amounts { Price, PricePerKg, TooLarge, add }
 import ./catalog { Catalog, Discount }
-import ./configuration { Configuration, configure }
+import ./configuration { Configuration, configure, power_of }
 import ./lines {
   Line, cents_after, cents_in, charge_cents, charge_lines, charges_no_included_part, copper_cents,
   copper_lines, discount_lines, hardware_cents, hardware_lines, lists_charges, lists_copper,
@@ -87,6 +87,16 @@ pub fn quote(catalog: Catalog, code: Str, terms: Terms) -> Quote {
     net_price: usual_price + change,
   }
 }
+
+// A printed quote shows the watts that are drawn and given, which `quote` never adds up. So for the
+// command, and in any order, a code is too large unless those fit in 64 bits too.
+pub fn printable_quote(catalog: Catalog, code: Str, terms: Terms) -> Quote {
+  priced = quote(catalog, code, terms)
+  if power_of(priced.configuration) is none { fail TooLarge {} }
+  priced
+}
+
+pub spec fn is_printable(quote: Quote) -> Bool { power_of(quote.configuration) is not none }
 
 pub spec fn has_right_list_price(quote: Quote) -> Bool {
   hardware = hardware_cents(quote.configuration.picks, quote.configuration.items)

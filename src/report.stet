@@ -9,13 +9,15 @@ import ./layout { Bay }
 import ./lines { Basis, Line }
 import ./ordering { Fault, OrderQuote, Row }
 import ./parts_list { PartTotal }
-import ./quoting { Quote }
+import ./quoting { Quote, is_printable }
 import ./refusal { Refusal }
 import ./warning { Warning }
 
 pub const quote_too_large = "the quote's numbers are too large"
 
 pub fn quote_text(quote: Quote) -> Text {
+  proved require is_printable(quote)
+
   code = quote.configuration.code
   var rows: List<List<Text>> = [["Item", "Basis", quote.currency, "Characters"]]
   rows += section(quote.hardware, "Hardware", quote.hardware_price, code)
@@ -38,6 +40,8 @@ pub fn refusal_text(refusal: Refusal, code: Str) -> Text {
 }
 
 pub fn order_text(order: OrderQuote) -> Text {
+  proved require every _, quote in order.quotes { is_printable(quote) }
+
   var sections: List<Text> = [
     entries_table(order.rows),
     totals_table(order),
@@ -151,7 +155,7 @@ fn bay_row(bay: Bay) -> List<Text> {
 }
 
 fn power_row(configuration: Configuration) -> List<Text> {
-  power = power_of(configuration)
+  power = power_of(configuration) else panic("the quote is printable")
   ["Power", "{short(power.drawn)} of {short(power.given)} W"]
 }
 
