@@ -9,8 +9,8 @@ import ./items {
 import ./layout { Bay, houses, wastes_no_rack }
 import ./refusal { Refusal }
 import ./sizing {
-  additions_for, beyond_limit, can_be_completed, is_addable, is_added_for, is_powered, is_shortage,
-  warns_of_no_room, wastes_no_supply,
+  Sizing, additions_for, beyond_limit, can_be_completed, is_addable, is_added_for, is_powered,
+  is_shortage, warns_of_no_room, wastes_no_supply,
 }
 import ./warning { Warning }
 
@@ -109,15 +109,9 @@ pub fn configure(catalog: Catalog, code: Str) -> Configuration {
     is_brought(item, picks)
   }
 
-  added = additions_for(catalog, picks, ordered)
+  Sizing { added, warning } = additions_for(catalog, picks, ordered)
   prove added.items.is_empty() == every item in ordered + added.items { item.source != :added }
-  Configuration {
-    code,
-    picks,
-    items: ordered + added.items,
-    layout: added.layout,
-    warning: added.warning,
-  }
+  Configuration { code, picks, items: ordered + added.items, layout: added.layout, warning }
 }
 
 pub data Power { drawn: Watts, given: Watts }

@@ -4,7 +4,6 @@ part layout_rules, proofs/layout
 
 import ./amounts { Count, Quantity, add_counts }
 import ./items { Item, Source }
-import ./warning { Warning }
 
 // `count` units of a part, each of which takes `slots` slots.
 pub data Fitting { id: Text, slots: Quantity, count: Quantity }
@@ -132,9 +131,8 @@ fn Bay.is_like(self, other: Bay) -> Bool {
     and @modules == other.modules
 }
 
-// Some racks or supplies to add, and the layout of everything once they're there. There's a
-// `warning` if cheaper ones may have been missed.
-pub data Additions { items: List<Item>, layout: List<Bay>, warning: Warning? = none }
+// Some racks or supplies to add, and the layout of everything once they're there.
+pub data Additions { items: List<Item>, layout: List<Bay> }
 
 // Offers a spare rack like `model` for every module, after the items' own racks, and keeps those
 // that get used.

@@ -14,63 +14,100 @@ import ./refusal { Refusal, Span, in_order }
 import ./search { Plan, best_plan }
 import ./warning { Warning }
 
+// There's a `warning` if cheaper racks and supplies may have been missed.
+pub data Sizing { added: Additions, warning: Warning? }
+
 // Returns the cheapest racks and supplies with which the items work. The two are chosen together,
 // since a cheap supply may take so many slots that it costs a rack.
-pub fn additions_for(catalog: Catalog, picks: [Pick], items: [Item]) -> Additions {
+pub fn additions_for(catalog: Catalog, picks: [Pick], items: [Item]) -> Sizing {
   proved require are_ordered(items, catalog, picks) and have_causes(items)
-  claim if succeeds { completes(result, items, catalog, picks) }
+  claim if succeeds { completes(result.added, items, catalog, picks) }
   claim if fails Refusal(refusal) { is_shortage(refusal, items, catalog, picks) }
   claim if fails Refusal(_) { not can_be_completed(items, catalog, picks) }
 
   // Nobody pays for a supply when those that the options bring are enough.
-  claim if succeeds and is_powered(items) { are_racks(result.items) }
+  claim if succeeds and is_powered(items) { are_racks(result.added.items) }
 
   // The search never loses a controller that the quick rule completes, or makes it dearer.
   claim if supply_choices(catalog, picks, items) returns models
       and quick_additions(catalog, picks, items, models) returns some(by_rule) {
-    succeeds and is_no_worse(result, by_rule)
+    succeeds and is_no_worse(result.added, by_rule)
   }
 
   // Beyond the search's limit, nothing is added and no room is refused without a warning.
   claim if succeeds {
     result.warning
-      == if result.items.is_empty() { none } else { beyond_limit(items, catalog, picks) }
+      == if result.added.items.is_empty() { none } else { beyond_limit(items, catalog, picks) }
   }
 
   claim if fails Refusal(refusal) { warns_of_no_room(refusal, items, catalog, picks) }
 
   proof someone_draws_power(items, catalog, picks)
   choices = supply_choices(catalog, picks, items)
-  quick = quick_additions(catalog, picks, items, choices)
-  warning = limit_passed(items, offers_for(catalog, picks), choices)
-  is_exact = warning is none
-  if is_exact
-      and best_additions(catalog, picks, items, supply_mixes(catalog, picks, items, choices))
-        is some(best) {
-    // If the quick rule has found the same parts, its layout stands. It's only ever cheaper if the
-    // search has slipped.
-    if quick is some(same) and (same.items == best.items or is_cheaper(same, best)) { return same }
-    return best
-  }
-
-  added = quick else {
-    // A supply is only to blame if there's room for everything that was ordered.
-    supply = choices.last()?.first()
-    if not (is_exact and supply is not none and can_be_housed(catalog, picks, items)) {
-      without_supplies = cheapest_racks(catalog, picks, items) catch NoRoom(no_room) {
-        at = rightmost(picks, option => option.brings(no_room.item.id))
-        fail Refusal { at, reason: :no_rack(no_room.item.part.name), warning }
-      }
-
-      proof housed_items_have_racks(without_supplies, items, catalog, picks)
-    }
-
-    name = supply?.part.name else panic("power is lacking, or that would have done")
-    fail Refusal { at: last_to_draw_power(catalog, picks), reason: :no_rack(name), warning }
+  passed = limit_passed(items, offers_for(catalog, picks), choices)
+  is_ordinary = passed is none
+  added = cheapest_additions(catalog, picks, items, choices, is_ordinary) else {
+    refusal = lack_of_room(catalog, picks, items, choices, is_ordinary)
+    fail Refusal { ..refusal, warning: passed }
   }
 
   // No way is cheaper than adding nothing.
-  if added.items.is_empty() { added } else { Additions { ..added, warning } }
+  Sizing { added, warning: if added.items.is_empty() { none } else { passed } }
+}
+
+// Only an ordinary controller is searched. Returns none if no room was found.
+fn cheapest_additions(
+  catalog: Catalog,
+  picks: [Pick],
+  items: [Item],
+  choices: [List<Item>],
+  is_ordinary: Bool,
+) -> Additions? {
+  proved require are_ordered(items, catalog, picks) and have_causes(items)
+  proved require are_fair_choices(choices, items, catalog, picks)
+
+  quick = quick_additions(catalog, picks, items, choices)
+  if not is_ordinary { return quick }
+
+  mixes = supply_mixes(catalog, picks, items, choices)
+  searched = best_additions(catalog, picks, items, mixes) else return quick
+  if quick is some(by_rule) and quick_rule_wins(by_rule, searched) { quick } else { searched }
+}
+
+// If the quick rule has found the same parts, its layout stands. It's only ever cheaper if the
+// search has slipped.
+fn quick_rule_wins(quick: Additions, searched: Additions) -> Bool {
+  quick.items == searched.items or is_cheaper(quick, searched)
+}
+
+// Says what's to blame when no room was found. It's a supply only if there's room for everything
+// that was ordered.
+fn lack_of_room(
+  catalog: Catalog,
+  picks: [Pick],
+  items: [Item],
+  choices: [List<Item>],
+  is_ordinary: Bool,
+) -> Refusal {
+  proved require are_ordered(items, catalog, picks) and have_causes(items)
+  proved require are_fair_choices(choices, items, catalog, picks)
+  claim if succeeds {
+    result.reason is :no_rack(_) and is_shortage(result, items, catalog, picks)
+  }
+
+  proof someone_draws_power(items, catalog, picks)
+  supply = choices.last()?.first()
+  if not (is_ordinary and supply is not none and can_be_housed(catalog, picks, items)) {
+    without_supplies = cheapest_racks(catalog, picks, items) catch NoRoom(no_room) {
+      at = rightmost(picks, option => option.brings(no_room.item.id))
+      return Refusal { at, reason: :no_rack(no_room.item.part.name) }
+    }
+
+    proof housed_items_have_racks(without_supplies, items, catalog, picks)
+  }
+
+  name = supply?.part.name else panic("power is lacking, or that would have done")
+  Refusal { at: last_to_draw_power(catalog, picks), reason: :no_rack(name) }
 }
 
 // The rule for a controller of any size: the cheapest supplies of one model and racks of one model,
@@ -82,10 +119,8 @@ fn quick_additions(
   choices: [List<Item>],
 ) -> Additions? {
   proved require are_ordered(items, catalog, picks) and have_causes(items)
-  proved require every choice in choices { is_fair_choice(choice, items, catalog, picks) }
-  proved require not is_powered(items) or every choice in choices { choice.is_empty() }
+  proved require are_fair_choices(choices, items, catalog, picks)
   claim if succeeds and result is some(best) { completes(best, items, catalog, picks) }
-  claim if succeeds { result?.warning is none }
   claim if succeeds and result is none {
     every choice in choices { not has_wide_rack(items + choice, catalog, picks) }
   }

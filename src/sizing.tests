@@ -4,11 +4,11 @@ import ./sample { sample, sample_json, sample_with }
 
 fn added_for(code: Str, catalog: Catalog) -> List<Text> {
   picks = decode(catalog, code)
-  added = additions_for(catalog, picks, items_for(catalog, picks)) catch Refusal(refusal) {
+  sizing = additions_for(catalog, picks, items_for(catalog, picks)) catch Refusal(refusal) {
     return [refusal.message()]
   }
 
-  added.items.map(item => "{item.quantity} {item.id} by {item.causes}")
+  sizing.added.items.map(item => "{item.quantity} {item.id} by {item.causes}")
 }
 
 test "racks and supplies are tied to the modules and the voltage" {

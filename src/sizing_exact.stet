@@ -84,9 +84,7 @@ fn best_additions(
 ) -> Additions? {
   proved require are_ordered(items, catalog, picks) and have_causes(items)
   proved require every mix in mixes { is_fair_choice(mix, items, catalog, picks) }
-  claim if result is some(best) {
-    completes(best, items, catalog, picks) and best.warning is none
-  }
+  claim if result is some(best) { completes(best, items, catalog, picks) }
 
   plan = try best_plan(items, offers_for(catalog, picks), mixes)
   supplies = try mixes.get(plan.choice)

@@ -164,6 +164,17 @@ spec fn is_fair_choice(supplies: [Item], items: [Item], catalog: Catalog, picks:
     and are_added_for(supplies, items, catalog, picks)
 }
 
+// Each choice is fair, and none has a supply unless power is lacking.
+spec fn are_fair_choices(
+  choices: [List<Item>],
+  items: [Item],
+  catalog: Catalog,
+  picks: [Pick],
+) -> Bool {
+  (every choice in choices { is_fair_choice(choice, items, catalog, picks) })
+    and (not is_powered(items) or every choice in choices { choice.is_empty() })
+}
+
 // The racks hold the items, with none to spare, and each may be added.
 spec fn is_fair_housing(racks: Additions, items: [Item], catalog: Catalog, picks: [Pick]) -> Bool {
   are_racks(racks.items)
