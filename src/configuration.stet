@@ -92,10 +92,13 @@ pub fn configure(catalog: Catalog, code: Str) -> Configuration {
   picks = decode(catalog, code)
   check_compatible(picks)
   ordered = items_for(catalog, picks)
+
+  // `items_for` only settles the catalog's parts, but no option brings any other.
   prove every id: Text { settles_part(ordered, picks, id) } by {
     unlisted_is_settled(catalog, ordered, picks, id)
   }
 
+  // Compatible options don't rule out what any of them brings.
   prove every item in ordered {
     every pick in picks { not pick.option.rules_out.has(item.id) }
   } by {
@@ -103,6 +106,7 @@ pub fn configure(catalog: Catalog, code: Str) -> Configuration {
     brought_is_allowed(catalog, picks, item.id)
   }
 
+  // Sizing needs an option to blame for any item that has no room.
   prove every item in ordered {
     any pick in picks { has_part(pick.option, item.id) }
   } by {
